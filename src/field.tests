@@ -1,0 +1,44 @@
+// Multiplies the two polynomials in full, and only then divides.
+fn long_multiply(field: Field, a: u32, b: u32) -> u32 {
+  var product = u64(0)
+  for bit in 0..32 {
+    if (b >> bit) & 1 == 1 { product ^= u64(a) << bit }
+  }
+
+  u32(remainder(product, field.polynomial))
+}
+
+test "the products and the inverse that the AES standard gives" {
+  aes = Field.with_polynomial(8, 0x11b)
+  expect aes.multiply(0x57, 0x83) == 0xc1
+  expect aes.multiply(0x57, 0x13) == 0xfe
+  expect aes.inverse(0x53) == 0xca
+}
+
+test "multiplying matches long multiplication" (width: Width, x: u32, y: u32) {
+  field = Field.standard(width)
+  (a, b) = (x >> (32 - width), u32(Int(y) % field.order()))
+  expect field.multiply(a, b) == long_multiply(field, a, b)
+  if b != 0 { expect field.multiply(b, field.inverse(b)) == 1 }
+}
+
+test "every standard polynomial makes a field" {
+  for width in 1..=32 {
+    field = Field.standard(width)
+    expect Field.with_polynomial(width, field.polynomial) == field
+  }
+}
+
+fn makes_a_field(width: Width, polynomial: Int) -> Bool {
+  _ = Field.with_polynomial(width, u64(polynomial)) catch _ { return false }
+  true
+}
+
+test "the number of polynomials accepted is the known number of irreducible ones" {
+  for width, known in [0, 2, 1, 2, 3, 6, 9, 18, 30][1..] {
+    expect List.filled_by(1024, n => n).count(n => makes_a_field(width + 1, n)) == known
+  }
+}
+
+expect Field.with_polynomial(8, 0x1d) fails :wrong_degree
+expect Field.with_polynomial(4, 0x15) fails :reducible
