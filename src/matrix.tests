@@ -1,0 +1,36 @@
+import random
+import ./samples { Sample }
+
+fn parse_bytes(text: Str) -> Matrix { parse(text, Field.standard(8)) }
+
+expect parse_bytes("# a code\n1, 0x1D\r\n\n 255\t0 # last").rows == [[1, 29], [255, 0]]
+expect parse_bytes("# nothing\n") fails :empty
+expect parse_bytes("1 2\n\n3") fails :uneven(3, 1, 2)
+expect parse_bytes("1 256") fails :outside_field(1, 2, 255)
+expect parse_bytes("1\n-1") fails :not_a_number(2, 1)
+expect parse_bytes("0x") fails :not_a_number(1, 1)
+
+test "an expansion worked by hand" {
+  // In GF(8), 3 times 1, x and x^2 gives 011, 110 and 111.
+  bits = parse("1 3\n0 0", Field.standard(3)).to_bits()
+  expect bits == BitMatrix { columns: 6, rows: [[0, 3, 5], [1, 3, 4, 5], [2, 4, 5], [], [], []] }
+  expect bits.direct_xors() == 7
+}
+
+test "the bits multiply data as the field does" (sample: Sample) {
+  matrix = sample.matrix()
+  (field, width) = (matrix.field, matrix.field.width)
+  var rng = random.new(sample.seed)
+  shards = List.filled_by(matrix.columns, _ => u32(rng.below(field.order())))
+  bits = matrix.to_bits()
+  for i, row in matrix.rows {
+    var parity = u32(0)
+    for j, element in row { parity ^= field.multiply(element, shards[j]) }
+    for r in 0..width {
+      ones = bits.rows[i * width + r].count(c => (shards[c / width] >> (c % width)) & 1 == 1)
+      expect ones % 2 == (parity >> r) & 1
+    }
+  }
+
+  expect bits.rows.all(row => row.is_sorted() and Set.of(row).size == row.size)
+}
