@@ -5,6 +5,7 @@ import system
 import ./field { Field, Width }
 import ./matrix { Matrix }
 import ./report
+import ./schedule
 
 // Turns an erasure code's matrix into a short sequence of buffer XORs.
 data Options {
@@ -47,7 +48,9 @@ fn print(text: Str) {
 fn run(options: Options) {
   given = read_matrix(options)
   print(report.matrix_text(given))
-  print("\nXORs: {given.to_bits().direct_xors()} by the direct method\n")
+  plan = schedule.direct(given.to_bits())
+  print("\n{report.schedule_text(plan, given.field.width)}")
+  print("\nXORs: {plan.xors()}\n")
 }
 
 fn report_error(exit_code: u8, message: Str) -> u8 {

@@ -1,5 +1,7 @@
 // These tests run the real main on a simulated machine.
 import server/scenarios { CommandResult, run_command, start_command }
+import ./reader
+import ./samples { Sample }
 
 fn with_tool(scene: fn()) {
   scenarios.run(main, autostart: false, files: [("in", "1 1\n1 2\n")], scene)
@@ -15,6 +17,20 @@ test "the matrix can come from a file or from standard input" with scenarios {
     expect from_file.stdout.starts_with("Matrix over GF(2^2), polynomial 0x7\n  1 1\n  1 2\n")
     expect run_command("-w 2", input: "1 1\n1 2") == from_file
     expect run_command("-w 2 -p 7 -", input: "1 1\n1 2") == from_file
+  })
+}
+
+test "what's printed keeps the rules" (sample: Sample) with scenarios {
+  given = sample.matrix()
+  (width, polynomial) = (sample.width, Int(given.field.polynomial))
+  rows = given.rows.map(row => row.map(element => Int(element)))
+  input = rows.map(row => row.map(element => "{element}").join(" ")).join("\n")
+  with_tool(() => {
+    ran = run_command("-w {width}", input: input)
+    expect ran.exit_code == 0
+    expect reader.section(ran.stdout, "Matrix").map(line => reader.numbers(line)) == rows
+    used = reader.follow(ran.stdout, width, polynomial)
+    expect used.xors == reader.direct_cost(rows, width, polynomial)
   })
 }
 

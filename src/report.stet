@@ -1,5 +1,7 @@
 // The text that the command prints.
+import ./field { Width }
 import ./matrix { Matrix }
+import ./schedule { Schedule }
 
 pub fn matrix_text(matrix: Matrix) -> Text {
   field = matrix.field
@@ -10,4 +12,33 @@ pub fn matrix_text(matrix: Matrix) -> Text {
   }
 
   text
+}
+
+pub fn schedule_text(plan: Schedule, width: Width) -> Text {
+  names = List.filled_by(plan.buffers(), buffer => buffer_name(plan, buffer, width))
+  var text = "Schedule (dJ.B is packet B of data shard J, pI.B is parity, tN is scratch)\n"
+  for step in plan.steps {
+    adds_to_target = step.sources.size > 1 and step.sources[0] == step.target
+    (operator, sources) = if adds_to_target {
+      ("^=", step.sources[1..])
+    } else {
+      ("=", step.sources[..])
+    }
+
+    sum = if sources.is_empty() { "0" } else { sources.map(source => names[source]).join(" ^ ") }
+    text.add("  {names[step.target]} {operator} {sum}\n")
+  }
+
+  text
+}
+
+fn buffer_name(plan: Schedule, buffer: Size, width: Width) -> Text {
+  output = buffer - plan.inputs
+  if output < 0 {
+    "d{buffer / width}.{buffer % width}"
+  } else if output < plan.outputs {
+    "p{output / width}.{output % width}"
+  } else {
+    "t{output - plan.outputs}"
+  }
 }
