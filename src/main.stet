@@ -4,8 +4,8 @@ import io
 import system
 import ./field { Field, Width }
 import ./matrix { Matrix }
+import ./optimizer
 import ./report
-import ./schedule
 
 // Turns an erasure code's matrix into a short sequence of buffer XORs.
 data Options {
@@ -48,9 +48,9 @@ fn print(text: Str) {
 fn run(options: Options) {
   given = read_matrix(options)
   print(report.matrix_text(given))
-  plan = schedule.direct(given.to_bits())
+  plan = optimizer.optimize(given)
   print("\n{report.schedule_text(plan, given.field.width)}")
-  print("\nXORs: {plan.xors()}\n")
+  print("\nXORs: {plan.xors()}, against {given.to_bits().direct_xors()} by the direct method\n")
 }
 
 fn report_error(exit_code: u8, message: Str) -> u8 {

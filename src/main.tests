@@ -30,7 +30,7 @@ test "what's printed keeps the rules" (sample: Sample) with scenarios {
     expect ran.exit_code == 0
     expect reader.section(ran.stdout, "Matrix").map(line => reader.numbers(line)) == rows
     used = reader.follow(ran.stdout, width, polynomial)
-    expect used.xors == reader.direct_cost(rows, width, polynomial)
+    expect used.xors <= reader.direct_cost(rows, width, polynomial)
   })
 }
 

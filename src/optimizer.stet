@@ -1,0 +1,17 @@
+// Searches for a short schedule, and only returns one that has been checked.
+import ./buffers
+import ./check
+import ./matrix { Matrix }
+import ./reuse
+import ./schedule { Schedule }
+
+pub fn optimize(given: Matrix) -> Schedule {
+  claim check.is_right(result, given.to_bits())
+  claim result.xors() <= given.to_bits().direct_xors()
+
+  bits = given.to_bits()
+  plan = buffers.assign(reuse.reuse_outputs(bits, 100))
+  if not check.passes(plan, bits) { panic("the schedule doesn't compute the matrix") }
+  if plan.xors() > bits.direct_xors() { panic("the schedule is longer than the direct method") }
+  plan
+}
