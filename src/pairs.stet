@@ -1,0 +1,95 @@
+// Extracts common pairs, by Paar's method: the two terms that are together in the most rows become
+// a temporary, which is a term like any other from then on. That repeats until no pair is shared.
+import random { Rng }
+import ./circuit { Circuit }
+
+// There are many ties, and `rng` breaks them, so another call may find a shorter circuit.
+pub fn extract_pairs(take start: Circuit, edit rng: Rng) -> Circuit {
+  require start.temps.is_empty()
+
+  var search = Search.new(start)
+  while search.bounds.max() is some(level) and level >= 2 { search.exhaust(level, edit rng) }
+
+  // A pair that only went into a larger one saves nothing by having a buffer.
+  paired = search.circuit
+  counts = paired.use_counts()
+  paired.without_temps(temp => counts[paired.inputs + temp] <= 1)
+}
+
+// Each list has an item for each value. No table of all pairs is kept, as it would grow with the
+// square of the matrix. A pair's count can only fall, so a bound for each value is enough to tell
+// which are worth counting again.
+type Search {
+  circuit: Circuit,
+  rows_with: List<List<Size>>,
+  bounds: List<Int>,   // No pair with this value is in more rows than this.
+  tallies: List<u32>,  // These are all zero between calls of `best_partner`.
+}
+
+fn Search.new(take start: Circuit) -> Search {
+  var rows_with = List.filled(start.inputs, List<Size>())
+  for row, terms in start.outputs {
+    for term in terms { rows_with[term].push(row) }
+  }
+
+  bounds = rows_with.map(rows => Int(rows.size))
+  Search { tallies: List.filled(start.inputs, u32(0)), circuit: start, rows_with, bounds }
+}
+
+// Extracts every pair that's in `level` rows, given that none is in more. Values that are in few
+// rows go first, since they have the fewest other chances of a partner.
+fn Search.exhaust(edit self, level: Int, edit rng: Rng) {
+  var waiting = List<Size>()
+  for value, bound in @bounds {
+    if bound == level { waiting.push(value) }
+  }
+
+  rng.shuffle(edit waiting)
+  waiting.sort_by_int(value => -@rows_with[value].size)
+  while waiting.pop() is some(value) {
+    (partner, shared) = @best_partner(value, edit rng)
+    @bounds[value] = shared
+    if shared == level {
+      waiting.push(value)
+      waiting.push(@extract(value, partner))
+    }
+  }
+}
+
+// Returns the term that shares the most rows with this value, and how many rows that is.
+fn Search.best_partner(edit self, value: Size, edit rng: Rng) -> (Size, Int) {
+  for row in @rows_with[value] {
+    for term in @circuit.outputs[row] { @tallies[term] += 1 }
+  }
+
+  @tallies[value] = 0
+  var best = value, most = u32(1), best_rank = (Int.max_value(), u64(0))
+  for row in @rows_with[value] {
+    for term in @circuit.outputs[row] {
+      shared = replace(edit @tallies[term], 0)
+      if shared < max(most, 2) { continue }
+      rank = (Int(@rows_with[term].size), rng.next())
+      if shared > most or rank < best_rank { (best, most, best_rank) = (term, shared, rank) }
+    }
+  }
+
+  (best, Int(most))
+}
+
+// Makes a temporary of two values, puts it in each row that has both, and returns its number.
+fn Search.extract(edit self, a: Size, b: Size) -> Size {
+  temp = @rows_with.size
+  both = @rows_with[a].filter(row => @rows_with[b].has(row))
+  for row in both {
+    @circuit.outputs[row].retain(term => term != a and term != b)
+    @circuit.outputs[row].push(temp)
+  }
+
+  @rows_with[a].retain(row => not both.has(row))
+  @rows_with[b].retain(row => not both.has(row))
+  @circuit.temps.push([a, b])
+  @bounds.push(both.size)
+  @rows_with.push(both)
+  @tallies.push(0)
+  temp
+}
