@@ -51,6 +51,7 @@ fn run(options: Options) {
   plan = optimizer.optimize(given)
   print("\n{report.schedule_text(plan, given.field.width)}")
   print("\nXORs: {plan.xors()}, against {given.to_bits().direct_xors()} by the direct method\n")
+  print("Scratch buffers: {plan.scratch}\n")
 }
 
 fn report_error(exit_code: u8, message: Str) -> u8 {

@@ -1,7 +1,9 @@
 // Searches for a short schedule, and only returns one that has been checked.
+import random
 import ./buffers
 import ./check
 import ./matrix { Matrix }
+import ./pairs
 import ./reuse
 import ./schedule { Schedule }
 
@@ -10,7 +12,8 @@ pub fn optimize(given: Matrix) -> Schedule {
   claim result.xors() <= given.to_bits().direct_xors()
 
   bits = given.to_bits()
-  plan = buffers.assign(reuse.reuse_outputs(bits, 100))
+  var rng = random.new(0)
+  plan = buffers.assign(pairs.extract_pairs(reuse.reuse_outputs(bits, 100), edit rng))
   if not check.passes(plan, bits) { panic("the schedule doesn't compute the matrix") }
   if plan.xors() > bits.direct_xors() { panic("the schedule is longer than the direct method") }
   plan
