@@ -3,6 +3,7 @@ import random
 import ./buffers
 import ./check
 import ./matrix { Matrix }
+import ./order
 import ./pairs
 import ./reuse
 import ./schedule { Schedule }
@@ -13,7 +14,8 @@ pub fn optimize(given: Matrix) -> Schedule {
 
   bits = given.to_bits()
   var rng = random.new(0)
-  plan = buffers.assign(pairs.extract_pairs(reuse.reuse_outputs(bits, 100), edit rng))
+  paired = pairs.extract_pairs(reuse.reuse_outputs(bits, 100), edit rng)
+  plan = buffers.assign(order.arrange(paired, edit rng))
   if not check.passes(plan, bits) { panic("the schedule doesn't compute the matrix") }
   if plan.xors() > bits.direct_xors() { panic("the schedule is longer than the direct method") }
   plan

@@ -1,0 +1,26 @@
+import random
+import ./buffers
+import ./pairs
+import ./samples { Sample }
+
+// Each output's inputs, which no change of order may affect.
+fn values(circuit: Circuit) -> List<List<Size>> {
+  circuit.without_temps(_ => true).outputs.map(terms => terms.sorted())
+}
+
+test "chains that are interleaved are taken one at a time" (seed: u8) {
+  temps: List<List<Size>> = [[0, 1], [2, 3], [4, 5], [6, 2], [7, 4], [8, 0]]
+  tangled = Circuit { inputs: 6, temps, outputs: [[6, 10], [7, 11], [9], [8, 9], [10], [11]] }
+  var rng = random.new(seed)
+  expect buffers.assign(tangled).scratch == 3
+  expect buffers.assign(arrange(tangled, edit rng)).scratch == 1
+}
+
+test "ordering changes neither the values nor the XORs" (sample: Sample) {
+  bits = sample.matrix().to_bits()
+  var rng = random.new(sample.seed)
+  paired = pairs.extract_pairs(Circuit { inputs: bits.columns, outputs: bits.rows }, edit rng)
+  arranged = arrange(paired, edit rng)
+  expect values(arranged) == bits.rows
+  expect buffers.assign(arranged).xors() == buffers.assign(paired).xors()
+}
