@@ -12,10 +12,14 @@ data Options {
   file: cli.FileOrDash?,  // a row on each line, for each parity shard (default: standard input)
   bits: Width = 8,        // the field is GF(2^W)
   polynomial: Text?,      // the field's polynomial, such as 0x11b (default: Jerasure's)
+  scratch: Size = 16,     // use at most N scratch buffers
 }
 
 Options is cli.Cli {
-  file as "FILE", bits as "-w --bits W", polynomial as "-p --polynomial P"
+  file as "FILE",
+  bits as "-w --bits W",
+  polynomial as "-p --polynomial P",
+  scratch as "-s --scratch N"
 }
 
 // Each case holds the message for the user.
@@ -48,10 +52,10 @@ fn print(text: Str) {
 fn run(options: Options) {
   given = read_matrix(options)
   print(report.matrix_text(given))
-  plan = optimizer.optimize(given)
+  plan = optimizer.optimize(given, options.scratch)
   print("\n{report.schedule_text(plan, given.field.width)}")
   print("\nXORs: {plan.xors()}, against {given.to_bits().direct_xors()} by the direct method\n")
-  print("Scratch buffers: {plan.scratch}\n")
+  print("Scratch buffers: {plan.scratch}, of {options.scratch} allowed\n")
 }
 
 fn report_error(exit_code: u8, message: Str) -> u8 {

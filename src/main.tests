@@ -3,6 +3,8 @@ import server/scenarios { CommandResult, run_command, start_command }
 import ./reader
 import ./samples { Sample }
 
+type FewBuffers = Int where 0 <= it <= 4
+
 fn with_tool(scene: fn()) {
   scenarios.run(main, autostart: false, files: [("in", "1 1\n1 2\n")], scene)
 }
@@ -20,16 +22,17 @@ test "the matrix can come from a file or from standard input" with scenarios {
   })
 }
 
-test "what's printed keeps the rules" (sample: Sample) with scenarios {
+test "what's printed keeps the rules" (sample: Sample, scratch: FewBuffers) with scenarios {
   given = sample.matrix()
   (width, polynomial) = (sample.width, Int(given.field.polynomial))
   rows = given.rows.map(row => row.map(element => Int(element)))
   input = rows.map(row => row.map(element => "{element}").join(" ")).join("\n")
   with_tool(() => {
-    ran = run_command("-w {width}", input: input)
+    ran = run_command("-w {width} -s {scratch}", input: input)
     expect ran.exit_code == 0
     expect reader.section(ran.stdout, "Matrix").map(line => reader.numbers(line)) == rows
     used = reader.follow(ran.stdout, width, polynomial)
+    expect used.scratch <= scratch
     expect used.xors <= reader.direct_cost(rows, width, polynomial)
   })
 }

@@ -1,5 +1,8 @@
 // Orders the temporaries so that few are alive at once. One is alive from when it's worked out
 // until the last temporary that reads it, since outputs can take it in at any time (see buffers).
+//
+// If that's still over the limit, one is given up. Its remaining readers get its terms instead, or
+// it's worked out again for them. Either way, the total stays within the cost with no pairs.
 import random { Rng }
 import ./circuit { Circuit }
 
@@ -7,8 +10,10 @@ import ./circuit { Circuit }
 // that the time for each doesn't grow with the matrix.
 const window = 64
 
-pub fn arrange(circuit: Circuit, edit rng: Rng) -> Circuit {
-  var walk = Walk.new(circuit)
+pub fn arrange(circuit: Circuit, limit: Size, edit rng: Rng) -> Circuit {
+  if limit == 0 { return circuit.without_temps(_ => true) }
+
+  var walk = Walk.new(circuit, limit)
   var starts = List.filled_by(circuit.temps.size, temp => Size(temp))
   rng.shuffle(edit starts)
   for start in starts {
@@ -17,23 +22,33 @@ pub fn arrange(circuit: Circuit, edit rng: Rng) -> Circuit {
   }
 
   outputs = circuit.outputs.map(terms => terms.map(term => walk.new_term(term)))
-  Circuit { inputs: circuit.inputs, temps: walk.placed, outputs, reuses: circuit.reuses }
+  arranged = Circuit { inputs: circuit.inputs, temps: walk.placed, outputs, reuses: circuit.reuses }
+
+  // Some may have been given up before anything read them, or after just one reader. The latter
+  // are only dropped if they're made of inputs, since moving those later keeps nothing else alive.
+  counts = arranged.use_counts()
+  arranged.without_temps(temp => {
+    count = counts[arranged.inputs + temp]
+    count == 0 or (count == 1 and arranged.temps[temp].all(term => term < arranged.inputs))
+  })
 }
 
 type Walk {
   circuit: read Circuit,
+  limit: Size,
   temps: List<Temp>,
-  alive: List<Size> = [],
+  alive: List<Size> = [],         // The latest is last.
   placed: List<List<Size>> = [],  // The temporaries of the new circuit.
 }
 
 data Temp {
   needs: List<Size>,         // The temporaries among its terms.
   readers: List<Size> = [],  // The temporaries that need it, and haven't been placed.
-  place: Size? = none,
+  place: Size? = none,       // Where it was last worked out.
+  is_alive: Bool = false,
 }
 
-fn Walk.new(circuit: Circuit) -> Walk {
+fn Walk.new(circuit: Circuit, limit: Size) -> Walk {
   var temps = List<Temp>()
   for reader, terms in circuit.temps {
     needs = terms.filter_map(term => circuit.temp_of(term))
@@ -41,7 +56,7 @@ fn Walk.new(circuit: Circuit) -> Walk {
     temps.push(Temp { needs })
   }
 
-  Walk { circuit, temps }
+  Walk { circuit, limit, temps }
 }
 
 // A term's number in the new circuit.
@@ -69,8 +84,8 @@ fn Walk.best_reader(self, edit rng: Rng) -> Size? {
 fn Walk.growth(self, temp: Size) -> F64 {
   var growth = if @temps[temp].readers.is_empty() { 0.0 } else { 1.0 }
   for need in @temps[temp].needs {
-    if @temps[need].place is none { growth += @growth(need) }
-    growth -= 1.0 / F64(@temps[need].readers.size)
+    if not @temps[need].is_alive { growth += @growth(need) }
+    growth -= 1.0 / F64(max(@temps[need].readers.size, 1))
   }
 
   growth
@@ -81,10 +96,44 @@ fn Walk.build(edit self, temp: Size) {
   if @temps[temp].place is not none { return }
   needs = copy @temps[temp].needs
   for need in needs { @build(need) }
+  for need in needs {
+    is_worth_redoing = not @temps[need].is_alive and @temps[need].readers.size > 1
+    if is_worth_redoing and @alive.size < @limit { @place(need) }
+  }
 
-  @placed.push(@circuit.temps[temp].map(term => @new_term(term)))
-  @temps[temp].place = @placed.size - 1
   for need in needs { @temps[need].readers.retain(reader => reader != temp) }
+  @place(temp)
+}
+
+// Works out a temporary. If there's no room for it, this gives up the one that's cheapest to redo.
+fn Walk.place(edit self, temp: Size) {
+  @placed.push(@available_terms(temp))
+  @temps[temp].place = @placed.size - 1
+  for other in @alive {
+    if @temps[other].readers.is_empty() { @temps[other].is_alive = false }
+  }
+
+  @alive.retain(other => @temps[other].is_alive)
+  if @alive.size == @limit {
+    cheapest =
+      @alive.find_min_by(other => @available_terms(other).size) else panic("the limit isn't 0")
+    @temps[@alive.remove(cheapest)].is_alive = false
+  }
+
+  @temps[temp].is_alive = true
   @alive.push(temp)
-  @alive.retain(other => not @temps[other].readers.is_empty())
+}
+
+// The terms of a temporary in the new circuit, with those that aren't alive spelled out.
+fn Walk.available_terms(self, temp: Size) -> List<Size> {
+  var terms = List<Size>()
+  for term in @circuit.temps[temp] {
+    if @circuit.temp_of(term) is some(need) and not @temps[need].is_alive {
+      terms.append(@available_terms(need))
+    } else {
+      terms.push(@new_term(term))
+    }
+  }
+
+  terms
 }

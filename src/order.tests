@@ -13,14 +13,32 @@ test "chains that are interleaved are taken one at a time" (seed: u8) {
   tangled = Circuit { inputs: 6, temps, outputs: [[6, 10], [7, 11], [9], [8, 9], [10], [11]] }
   var rng = random.new(seed)
   expect buffers.assign(tangled).scratch == 3
-  expect buffers.assign(arrange(tangled, edit rng)).scratch == 1
+  expect buffers.assign(arrange(tangled, 3, edit rng)).scratch == 1
 }
 
 test "ordering changes neither the values nor the XORs" (sample: Sample) {
   bits = sample.matrix().to_bits()
   var rng = random.new(sample.seed)
   paired = pairs.extract_pairs(Circuit { inputs: bits.columns, outputs: bits.rows }, edit rng)
-  arranged = arrange(paired, edit rng)
+  arranged = arrange(paired, paired.temps.size, edit rng)
   expect values(arranged) == bits.rows
   expect buffers.assign(arranged).xors() == buffers.assign(paired).xors()
+}
+
+test "a temporary that doesn't fit is spelled out" (seed: u8) {
+  both = Circuit { inputs: 4, temps: [[0, 1], [2, 3], [4, 5]], outputs: [[4], [5], [6], [6]] }
+  var rng = random.new(seed)
+  limit = each(0..=2)
+  plan = buffers.assign(arrange(both, limit, edit rng))
+  expect (plan.scratch, plan.xors()) == (limit, [8, 4, 3][limit])
+}
+
+test "any limit is kept, at no more than the direct cost" (sample: Sample, limit: u8) {
+  bits = sample.matrix().to_bits()
+  var rng = random.new(sample.seed)
+  paired = pairs.extract_pairs(Circuit { inputs: bits.columns, outputs: bits.rows }, edit rng)
+  arranged = arrange(paired, limit % 6, edit rng)
+  plan = buffers.assign(arranged)
+  expect values(arranged) == bits.rows
+  expect plan.scratch <= limit % 6 and plan.xors() <= bits.direct_xors()
 }
