@@ -4,22 +4,28 @@ import io
 import system
 import ./field { Field, Width }
 import ./matrix { Matrix }
-import ./optimizer
+import ./optimizer { Search, Tries }
 import ./report
+import ./scaling { Freedom }
 
 // Turns an erasure code's matrix into a short sequence of buffer XORs.
 data Options {
-  file: cli.FileOrDash?,  // a row on each line, for each parity shard (default: standard input)
-  bits: Width = 8,        // the field is GF(2^W)
-  polynomial: Text?,      // the field's polynomial, such as 0x11b (default: Jerasure's)
-  scratch: Size = 16,     // use at most N scratch buffers
+  file: cli.FileOrDash?,   // a row on each line, for each parity shard (default: standard input)
+  bits: Width = 8,         // the field is GF(2^W)
+  polynomial: Text?,       // the field's polynomial, such as 0x11b (default: Jerasure's)
+  scratch: Size = 16,      // use at most N scratch buffers
+  scale: Freedom = :both,  // scale rows and columns, just rows, or nothing
+  tries: Tries?,           // search N times (default: 3 to 255, by the matrix's size)
+  seed: u64 = 0,           // for the search's random choices
 }
 
 Options is cli.Cli {
   file as "FILE",
   bits as "-w --bits W",
   polynomial as "-p --polynomial P",
-  scratch as "-s --scratch N"
+  scratch as "-s --scratch N",
+  scale as "--scale",
+  tries as "-t --tries N"
 }
 
 // Each case holds the message for the user.
@@ -51,11 +57,10 @@ fn print(text: Str) {
 
 fn run(options: Options) {
   given = read_matrix(options)
-  print(report.matrix_text(given))
-  plan = optimizer.optimize(given, options.scratch)
-  print("\n{report.schedule_text(plan, given.field.width)}")
-  print("\nXORs: {plan.xors()}, against {given.to_bits().direct_xors()} by the direct method\n")
-  print("Scratch buffers: {plan.scratch}, of {options.scratch} allowed\n")
+  tries = options.tries else optimizer.default_tries(given)
+  search = Search { scratch: options.scratch, freedom: options.scale, tries, seed: options.seed }
+  found = optimizer.optimize(given, search)
+  print(report.solution_text(given, found, options.scratch))
 }
 
 fn report_error(exit_code: u8, message: Str) -> u8 {

@@ -22,18 +22,27 @@ test "the matrix can come from a file or from standard input" with scenarios {
   })
 }
 
-test "what's printed keeps the rules" (sample: Sample, scratch: FewBuffers) with scenarios {
-  given = sample.matrix()
-  (width, polynomial) = (sample.width, Int(given.field.polynomial))
-  rows = given.rows.map(row => row.map(element => Int(element)))
-  input = rows.map(row => row.map(element => "{element}").join(" ")).join("\n")
+test "what's printed keeps the rules" (sample: Sample, scratch: FewBuffers, scale: Freedom)
+    with scenarios {
+  matrix = sample.matrix()
+  (width, polynomial) = (sample.width, Int(matrix.field.polynomial))
+  given = matrix.rows.map(row => row.map(element => Int(element)))
+  input = given.map(row => row.map(element => "{element}").join(" ")).join("\n")
   with_tool(() => {
-    ran = run_command("-w {width} -s {scratch}", input: input)
+    ran = run_command("-w {width} -s {scratch} --scale {scale.name} -t 1", input: input)
     expect ran.exit_code == 0
-    expect reader.section(ran.stdout, "Matrix").map(line => reader.numbers(line)) == rows
+
+    printed = reader.section(ran.stdout, "Matrix").map(line => reader.numbers(line))
+    factors = reader.section(ran.stdout, "Scaling").map(line => reader.numbers(line))
+    expect printed == reader.scaled(given, factors[0], factors[1], polynomial)
+    expect factors.all(line => not line.has(0))
+    if scale is :off { expect printed == given }
+
     used = reader.follow(ran.stdout, width, polynomial)
-    expect used.scratch <= scratch
-    expect used.xors <= reader.direct_cost(rows, width, polynomial)
+    direct = [given, printed].map(rows => reader.direct_cost(rows, width, polynomial))
+    expect used.scratch <= scratch and used.xors <= direct[0] and used.xors <= direct[1]
+    expect reader.section(ran.stdout, "Cost").flat_map(line => reader.numbers(line))
+      == [direct[0], direct[1], used.xors, used.scratch, scratch]
   })
 }
 

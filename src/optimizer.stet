@@ -1,24 +1,90 @@
 // Searches for a short schedule, and only returns one that has been checked.
-import random
+import parallel
+import random { Rng }
 import ./buffers
 import ./check
 import ./matrix { Matrix }
 import ./order
 import ./pairs
-import ./reuse
+import ./reuse { Percent }
+import ./scaling { Freedom, Scaling }
 import ./schedule { Schedule }
 
-pub fn optimize(given: Matrix, scratch: Size) -> Schedule {
-  claim check.is_right(result, given.to_bits())
-  claim result.xors() <= given.to_bits().direct_xors()
-  claim result.scratch <= scratch
+pub type Tries = Size where it >= 1
 
-  bits = given.to_bits()
-  var rng = random.new(0)
-  paired = pairs.extract_pairs(reuse.reuse_outputs(bits, 100), edit rng)
-  plan = buffers.assign(order.arrange(paired, scratch, edit rng))
-  if not check.passes(plan, bits) { panic("the schedule doesn't compute the matrix") }
-  if plan.xors() > bits.direct_xors() { panic("the schedule is longer than the direct method") }
-  if plan.scratch > scratch { panic("the schedule has too many scratch buffers") }
-  plan
+pub data Search { scratch: Size, freedom: Freedom, tries: Tries, seed: u64 }
+
+// The matrix is the scaled one, which is what the schedule computes.
+pub data Solution { scaling: Scaling, matrix: Matrix, plan: Schedule }
+
+// The fewest ones don't always give the fewest XORs, so it pays to follow up many fair scalings.
+const descents_per_try = 4
+
+// No one of these is best for every matrix.
+const reuse_limits: List<Percent> = [100, 85, 0]
+
+// Enough to take about a second, unless the matrix is large.
+pub fn default_tries(given: Matrix) -> Tries {
+  bits = given.rows.size * given.columns * given.field.width * given.field.width
+  ((1 << 20) / bits).clamp(3, 255)
 }
+
+pub fn optimize(given: Matrix, search: Search) -> Solution {
+  claim check.is_right(result.plan, result.matrix.to_bits())
+  claim result.plan.xors() <= result.matrix.to_bits().direct_xors()
+  claim result.plan.xors() <= given.to_bits().direct_xors()
+  claim result.plan.scratch <= search.scratch
+
+  best = best_of_all(given, search)
+  (plan, bits) = (best.plan, best.matrix.to_bits())
+  if not check.passes(plan, bits) { panic("the schedule doesn't compute the matrix") }
+  if plan.scratch > search.scratch { panic("the schedule has too many scratch buffers") }
+  if plan.xors() > min(bits.direct_xors(), given.to_bits().direct_xors()) {
+    panic("the schedule is longer than the direct method")
+  }
+
+  best
+}
+
+// Each try has its own generator, and the earliest wins a tie, so the number of cores doesn't
+// affect the result.
+fn best_of_all(given: Matrix, search: Search) -> Solution {
+  nothing: Solution? = none
+  found = parallel.fold(
+    search.tries + 1,
+    64,
+    nothing,
+    (edit best, index) => try_once(given, search, index, edit best),
+    (edit best, take later) => {
+      if take later is some(solution) { keep_better(edit best, solution) }
+    },
+  )
+
+  found else panic("there's always a try")
+}
+
+// Try 0 is an extra one that leaves the matrix as it is, so that scaling can't make things worse.
+fn try_once(given: Matrix, search: Search, index: Int, edit best: Solution?) {
+  var rng = random.stream(search.seed, index)
+  factors = sparse_scaling(given, if index == 0 { :off } else { search.freedom }, edit rng)
+  matrix = factors.apply(given)
+  bits = matrix.to_bits()
+  for limit in reuse_limits {
+    paired = pairs.extract_pairs(reuse.reuse_outputs(bits, limit), edit rng)
+    plan = buffers.assign(order.arrange(paired, search.scratch, edit rng))
+    keep_better(edit best, Solution { scaling: factors, matrix, plan })
+  }
+}
+
+fn sparse_scaling(given: Matrix, freedom: Freedom, edit rng: Rng) -> Scaling {
+  found = List.filled_by(descents_per_try, _ => scaling.descend(given, freedom, edit rng))
+  found.min_by(factors => factors.apply(given).rows.sum(row => scaling.ones(given.field, row)))
+    else panic("there's always a descent")
+}
+
+fn keep_better(edit best: Solution?, take other: Solution) {
+  if best is some(known) and cost(known.plan) <= cost(other.plan) { return }
+  best = other
+}
+
+fn cost(plan: Schedule) -> (Int, Size, Size) { (plan.xors(), plan.scratch, plan.steps.size) }

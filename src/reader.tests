@@ -12,10 +12,21 @@ pub fn section(output: Str, heading: Str) -> List<Text> {
 
 pub fn numbers(line: Str) -> List<Int> { line.words().filter_map(word => word.to_int()) }
 
-pub fn product(a: Int, b: Int, polynomial: Int) -> Int {
+fn product(a: Int, b: Int, polynomial: Int) -> Int {
   if b == 0 { return 0 }
   doubled = min(a * 2, (a * 2) ^ polynomial)
   (a * (b % 2)) ^ product(doubled, b / 2, polynomial)
+}
+
+pub fn scaled(
+  rows: [List<Int>],
+  by_row: [Int],
+  by_column: [Int],
+  polynomial: Int,
+) -> List<List<Int>> {
+  List.filled_by(by_row.size, i => List.filled_by(by_column.size, j => {
+    product(rows[i][j], product(by_row[i], by_column[j], polynomial), polynomial)
+  }))
 }
 
 // What the direct method costs for a matrix.

@@ -1,9 +1,29 @@
 // The text that the command prints.
 import ./field { Width }
 import ./matrix { Matrix }
+import ./optimizer { Solution }
 import ./schedule { Schedule }
 
-pub fn matrix_text(matrix: Matrix) -> Text {
+pub fn solution_text(given: Matrix, found: Solution, scratch_limit: Size) -> Text {
+  plan = found.plan
+  scaling = """
+    Scaling (each entry is the given one times its row's factor and its column's)
+      rows     {found.scaling.rows.map(factor => "{factor}").join(" ")}
+      columns  {found.scaling.columns.map(factor => "{factor}").join(" ")}
+
+    """
+  cost = """
+    Cost (the schedule was checked symbolically against the matrix above)
+      XORs, direct as given   {given.to_bits().direct_xors()}
+      XORs, direct as scaled  {found.matrix.to_bits().direct_xors()}
+      XORs in the schedule    {plan.xors()}
+      scratch buffers         {plan.scratch} of {scratch_limit} allowed
+
+    """
+  [matrix_text(found.matrix), scaling, schedule_text(plan, given.field.width), cost].join("\n")
+}
+
+fn matrix_text(matrix: Matrix) -> Text {
   field = matrix.field
   var text = "Matrix over GF(2^{field.width}), polynomial 0x{field.polynomial.hex(1)}\n"
   digits = "{field.order() - 1}".size
@@ -14,7 +34,7 @@ pub fn matrix_text(matrix: Matrix) -> Text {
   text
 }
 
-pub fn schedule_text(plan: Schedule, width: Width) -> Text {
+fn schedule_text(plan: Schedule, width: Width) -> Text {
   names = List.filled_by(plan.buffers(), buffer => buffer_name(plan, buffer, width))
   var text = "Schedule (dJ.B is packet B of data shard J, pI.B is parity, tN is scratch)\n"
   for step in plan.steps {
