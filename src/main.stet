@@ -1,7 +1,9 @@
 // The command: it reads the options and the matrix, and prints what the other modules work out.
 import cli
 import io
+import settings
 import system
+import ./benchmark { DataSize }
 import ./field { Field, Width }
 import ./matrix { Matrix }
 import ./optimizer { Search, Tries }
@@ -16,7 +18,8 @@ data Options {
   scratch: Size = 16,      // use at most N scratch buffers
   scale: Freedom = :both,  // scale rows and columns, just rows, or nothing
   tries: Tries?,           // search N times (default: 3 to 255, by the matrix's size)
-  seed: u64 = 0,           // for the search's random choices
+  seed: u64 = 0,           // for the search's choices and the random data
+  size: Text = "1M",       // how much random data to run on, or 0 not to run
 }
 
 Options is cli.Cli {
@@ -25,7 +28,8 @@ Options is cli.Cli {
   polynomial as "-p --polynomial P",
   scratch as "-s --scratch N",
   scale as "--scale",
-  tries as "-t --tries N"
+  tries as "-t --tries N",
+  size as "--size BYTES"
 }
 
 // Each case holds the message for the user.
@@ -38,6 +42,14 @@ fn chosen_field(options: Options) -> Field {
   Field.with_polynomial(options.bits, u64(polynomial)) catch e {
     fail Failure.bad_input("--polynomial: {e.message}")
   }
+}
+
+// Returns none if the schedule isn't to be run.
+fn chosen_size(options: Options) -> DataSize? {
+  bytes = settings.SizeBase.binary.parse_size(options.size)
+    else fail Failure.bad_input("--size: expected a size such as 4096, 512K or 64M")
+  if bytes == 0 { return none }
+  DataSize.of(bytes) else fail Failure.bad_input("--size: it can't be more than 1T")
 }
 
 fn read_matrix(options: Options) -> Matrix {
@@ -56,11 +68,15 @@ fn print(text: Str) {
 }
 
 fn run(options: Options) {
+  size = chosen_size(options)
   given = read_matrix(options)
   tries = options.tries else optimizer.default_tries(given)
   search = Search { scratch: options.scratch, freedom: options.scale, tries, seed: options.seed }
   found = optimizer.optimize(given, search)
   print(report.solution_text(given, found, options.scratch))
+  if size is some(bytes) {
+    print("\n{report.speeds_text(benchmark.measure(given, found, bytes, options.seed))}")
+  }
 }
 
 fn report_error(exit_code: u8, message: Str) -> u8 {

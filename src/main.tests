@@ -15,10 +15,10 @@ fn refused(message: Str) -> CommandResult {
 
 test "the matrix can come from a file or from standard input" with scenarios {
   with_tool(() => {
-    from_file = run_command("in -w 2")
+    from_file = run_command("in -w 2 --size 0")
     expect from_file.stdout.starts_with("Matrix over GF(2^2), polynomial 0x7\n  1 1\n  1 2\n")
-    expect run_command("-w 2", input: "1 1\n1 2") == from_file
-    expect run_command("-w 2 -p 7 -", input: "1 1\n1 2") == from_file
+    expect run_command("-w 2 --size 0", input: "1 1\n1 2") == from_file
+    expect run_command("-w 2 -p 7 --size 0 -", input: "1 1\n1 2") == from_file
   })
 }
 
@@ -29,7 +29,7 @@ test "what's printed keeps the rules" (sample: Sample, scratch: FewBuffers, scal
   given = matrix.rows.map(row => row.map(element => Int(element)))
   input = given.map(row => row.map(element => "{element}").join(" ")).join("\n")
   with_tool(() => {
-    ran = run_command("-w {width} -s {scratch} --scale {scale.name} -t 1", input: input)
+    ran = run_command("-w {width} -s {scratch} --scale {scale.name} -t 1 --size 0", input: input)
     expect ran.exit_code == 0
 
     printed = reader.section(ran.stdout, "Matrix").map(line => reader.numbers(line))
@@ -43,6 +43,14 @@ test "what's printed keeps the rules" (sample: Sample, scratch: FewBuffers, scal
     expect used.scratch <= scratch and used.xors <= direct[0] and used.xors <= direct[1]
     expect reader.section(ran.stdout, "Cost").flat_map(line => reader.numbers(line))
       == [direct[0], direct[1], used.xors, used.scratch, scratch]
+  })
+}
+
+test "the speeds follow the schedule, unless there's no data to run on" with scenarios {
+  with_tool(() => {
+    (timed, untimed) = (run_command("in -w 2 --size 3K"), run_command("in -w 2 --size 0"))
+    expect timed.exit_code == 0 and not untimed.stdout.contains("Speed")
+    expect timed.stdout.starts_with("{untimed.stdout}\nSpeed (on 3,072 random bytes")
   })
 }
 
@@ -61,13 +69,17 @@ test "bad input is refused with the reason" with scenarios {
     expect run_command("in -p 7")
       == refused("--polynomial: its degree has to be the number of bits in an element")
     expect run_command("in -p x") == refused("--polynomial: expected a number such as 285 or 0x11d")
+    expect run_command("in --size big")
+      == refused("--size: expected a size such as 4096, 512K or 64M")
+    expect run_command("in --size 2T") == refused("--size: it can't be more than 1T")
+    expect run_command("in -t 0").exit_code == 2 and run_command("in -s -1").exit_code == 2
     expect run_command("in -w 33").exit_code == 2
   })
 }
 
 test "a reader that goes away ends the tool with 141" with scenarios {
   with_tool(() => {
-    process = start_command("in")
+    process = start_command("in -t 1 --size 0")
     process.close_output()
     expect process.wait_for_exit(1m) == 141
   })

@@ -10,7 +10,7 @@ import ./reuse { Percent }
 import ./scaling { Freedom, Scaling }
 import ./schedule { Schedule }
 
-pub type Tries = Size where it >= 1
+pub type Tries = Int where 1 <= it <= 1_000_000_000
 
 pub data Search { scratch: Size, freedom: Freedom, tries: Tries, seed: u64 }
 

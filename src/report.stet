@@ -1,4 +1,5 @@
 // The text that the command prints.
+import ./benchmark { Speeds, Times }
 import ./field { Width }
 import ./matrix { Matrix }
 import ./optimizer { Solution }
@@ -61,4 +62,36 @@ fn buffer_name(plan: Schedule, buffer: Size, width: Width) -> Text {
   } else {
     "t{output - plan.outputs}"
   }
+}
+
+pub fn speeds_text(speeds: Speeds) -> Text {
+  (given, scaled, plan) = (speeds.given, speeds.scaled, speeds.schedule)
+  """
+    Speed (on {speeds.bytes.with_commas()} random bytes, with each method's parity checked)
+    {speed_row("", "a pass per XOR", "a pass per step")}
+    {rate_row("direct as given", speeds.bytes, given)}
+    {rate_row("direct as scaled", speeds.bytes, scaled)}
+    {rate_row("schedule", speeds.bytes, plan)}
+    {gain_row("against given", given, plan)}
+    {gain_row("against scaled", scaled, plan)}
+
+    """
+}
+
+fn speed_row(label: Str, by_xor: Str, by_step: Str) -> Text {
+  "  {label.pad_end(18)}{by_xor.pad_start(14)}{by_step.pad_start(18)}"
+}
+
+// Bytes in a nanosecond are gigabytes in a second.
+fn rate_row(label: Str, bytes: Int, times: Times) -> Text {
+  speed_row(label, ratio(bytes, times.by_xor, " GB/s"), ratio(bytes, times.by_step, " GB/s"))
+}
+
+fn gain_row(label: Str, direct: Times, plan: Times) -> Text {
+  speed_row(label, ratio(direct.by_xor, plan.by_xor, "x"), ratio(direct.by_step, plan.by_step, "x"))
+}
+
+fn ratio(amount: Int, nanos: Int, unit: Str) -> Text {
+  if amount == 0 or nanos == 0 { return "too quick" }
+  "{(F64(amount) / F64(nanos)).to_fixed(2)}{unit}"
 }

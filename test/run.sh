@@ -21,6 +21,7 @@ expect_text() {
 printf '1 1\n1 2\n' > in
 expect_exit 0 "$PROGRAM" --bits 2 in
 expect_text out 'Matrix over GF(2^2), polynomial 0x7'
+expect_text out 'GB/s'
 
 expect_exit 2 "$PROGRAM" missing
 expect_text err 'no such file or folder'
