@@ -26,11 +26,11 @@ fn Scaling.entry(self, given: Matrix, i: Int, j: Int) -> u32 {
   given.field.multiply(given.field.multiply(given.rows[i][j], @rows[i]), @columns[j])
 }
 
-// How many ones the bits of these elements have, once they're multiplied by a factor.
-pub fn ones(field: Field, elements: [u32], factor: Factor = 1) -> Int {
+// How many ones the bits of these elements have.
+pub fn ones(field: Field, elements: [u32]) -> Int {
   var total = 0
   for element in elements {
-    var product = field.multiply(element, factor)
+    var product = element
     for _ in 0..field.width {
       total += product.count_ones()
       product = field.times_x(product)
@@ -38,6 +38,33 @@ pub fn ones(field: Field, elements: [u32], factor: Factor = 1) -> Int {
   }
 
   total
+}
+
+const lanes = 16
+
+// The same count once the elements are multiplied by each of these factors, side by side. The ones
+// of e * f * x^c are wanted for each c, and that product is the XOR of f * x^(b + c) for each bit b
+// of e. So one table of the factors' shifts serves every element.
+simd fn ones_by_factor(field: Field, elements: [u32], factors: [u32; lanes]) -> [u64; lanes] {
+  var shifts = [factors; 64], totals = [u64(0); lanes]
+  for n in 1..2 * field.width {
+    for k in 0..lanes { shifts[n][k] = field.times_x(shifts[n - 1][k]) }
+  }
+
+  for element in elements {
+    for c in 0..field.width {
+      var products = [u32(0); lanes], bits = element
+      while bits != 0 {
+        shift = shifts[bits.trailing_zeros() + c]
+        for k in 0..lanes { products[k] ^= shift[k] }
+        bits &= bits - 1
+      }
+
+      for k in 0..lanes { totals[k] += u64(products[k].count_ones()) }
+    }
+  }
+
+  totals
 }
 
 // Gives each row and each column its best factor in turn, until none of them gains. That ends at a
@@ -71,9 +98,12 @@ pub fn descend(given: Matrix, freedom: Freedom, edit rng: Rng) -> Scaling {
 // Changes the factor of a row or a column if another gives it fewer ones, and says if it did.
 fn improve(edit factor: Factor, field: Field, line: [u32]) -> Bool {
   var best: Factor = 1, fewest = ones(field, line)
-  for candidate in candidates(field, line) {
-    count = ones(field, line, candidate)
-    if count < fewest { (best, fewest) = (candidate, count) }
+  for group in candidates(field, line).chunks(lanes) {
+    var factors = [u32(1); lanes]
+    for k, candidate in group { factors[k] = candidate }
+    for k, count in ones_by_factor(field, line, factors) {
+      if count < fewest { (best, fewest) = (factors[k], Int(count)) }
+    }
   }
 
   factor = field.multiply(factor, best)

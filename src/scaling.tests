@@ -1,4 +1,5 @@
 import random
+import ./field { Width }
 import ./samples { Sample }
 
 fn descended(given: Matrix, freedom: Freedom, seed: u32) -> Scaling {
@@ -11,6 +12,16 @@ fn total_ones(matrix: Matrix) -> Int { matrix.rows.sum(row => ones(matrix.field,
 test "the ones that are counted are those of the bits" (sample: Sample) {
   matrix = sample.matrix()
   expect total_ones(matrix) == matrix.to_bits().rows.sum(row => row.size)
+}
+
+test "counting side by side matches counting each product" (width: Width, seed: u32) {
+  field = Field.standard(width)
+  var rng = random.new(seed), factors = [u32(0); lanes]
+  for edit factor in factors { factor = u32(rng.below(field.order())) }
+  elements = List.filled_by(5, _ => u32(rng.below(field.order())))
+  for k, count in ones_by_factor(field, elements, factors) {
+    expect count == ones(field, elements.map(element => field.multiply(element, factors[k])))
+  }
 }
 
 test "a row of equal elements becomes a row of 1s, in a field of any size" {
