@@ -23,7 +23,7 @@ const descents_per_try = 4
 // No one of these is best for every matrix.
 const reuse_limits: List<Percent> = [100, 85, 0]
 
-// Enough to take about a second, unless the matrix is large.
+// As many as take well under a second, unless the matrix is large.
 pub fn default_tries(given: Matrix) -> Tries {
   bits = given.rows.size * given.columns * given.field.width * given.field.width
   ((1 << 20) / bits).clamp(3, 255)
