@@ -6,6 +6,9 @@
 - **Which scalings are "equivalent"?** Multiplying rows and columns by nonzero elements, which keeps
   the set of losses that a code can repair. It changes the parity that's stored, so it can be
   turned off for a code that's already in use, or for a decoding matrix.
+- **Few scratch buffers, or few steps?** The spec asks for few buffers, so a schedule leaves spare
+  ones unused. Using all 16 would take fewer steps, and with a pass per step, the first example in
+  README.md would run about a quarter faster.
 
 ## Rules that must always hold
 1. The schedule gives me exactly the parity of the printed matrix, whatever my data is, and whatever
@@ -16,3 +19,15 @@
 5. The printed matrix repairs the same losses as mine: it's mine, with its rows and columns
    multiplied by the nonzero factors that are printed beside it.
 6. The speeds that I'm shown are of runs that did the same job and got the same parity.
+
+## Other rules
+- The best schedule has the fewest XORs, then the fewest scratch buffers, then the fewest steps.
+  The given matrix is always tried too, and is kept unless a scaling does better.
+- The same matrix and options give the same schedule, on any number of cores.
+- Parity buffers hold partial sums along the way, and don't count as scratch.
+- Any irreducible polynomial is accepted, primitive or not. Whether the matrix makes a good code
+  isn't checked.
+- The random data is rounded up to whole stripes of 384-byte packets. `--size` counts the data
+  alone, and the parity takes memory on top of that. A speed is data bytes per second, in the
+  fastest of up to 25 runs.
+- `--size` can be up to 1T, and `--tries` up to a billion.
