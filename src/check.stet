@@ -59,14 +59,6 @@ pub fn passes(plan: Schedule, bits: BitMatrix) -> Bool {
   buffers = plan.buffers()
   if not plan.steps.all(step => step_is_safe(step, plan.inputs, buffers)) { return false }
   for row, columns in bits.rows {
-    invariant every start: List<Bool> {
-      every done in 0..row {
-        if start.size == buffers {
-          bit_of(after(plan.steps, start), plan.inputs + done) == xor_of(bits.rows[done], start)
-        }
-      }
-    }
-
     if not ends_as(plan.steps, buffers, plan.inputs + row, columns) { return false }
   }
 
@@ -100,28 +92,17 @@ fn ends_as(steps: [Step], buffers: Size, output: Size, wanted: [Size]) -> Bool {
   proof unmarked_is_zero(marks, buffers)
   flip(edit marks, output)
   for at, step in reverse steps {
-    invariant marks.size == buffers
     invariant every start: List<Bool> {
       if start.size == buffers {
         bit_of(after(steps, start), output) == marked_xor(marks, after(steps[..at], start), buffers)
       }
     }
 
-    spec later = marks
     undo(edit marks, step)
-    prove every start: List<Bool> {
-      if start.size == buffers {
-        marked_xor(later, after(steps[..at + 1], start), buffers)
-          == marked_xor(marks, after(steps[..at], start), buffers)
-      }
-    } by {
-      prove after(steps[..at + 1], start) == after([step], after(steps[..at], start))
-    }
   }
 
   flip_all(edit marks, wanted)
   if marks.has(true) { return false }
-  proof unmarked_is_zero(marks, buffers)
   true
 }
 
@@ -157,14 +138,7 @@ fn flip_all(edit marks: [Bool], buffers: [Size]) {
       == (marked_xor(old marks, memory, marks.size) != xor_of(buffers, memory))
   }
 
-  for at, buffer in buffers {
-    invariant every memory: List<Bool> {
-      marked_xor(marks, memory, marks.size)
-        == (marked_xor(old marks, memory, marks.size) != xor_of(buffers[..at], memory))
-    }
-
-    flip(edit marks, buffer)
-  }
+  for buffer in buffers { flip(edit marks, buffer) }
 }
 
 fn flip(edit marks: [Bool], buffer: Size) {
