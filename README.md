@@ -96,5 +96,5 @@ printed text. A separate model reads that text for generated matrices, and follo
 time. Schedules are short, but not always the shortest.
 
 On four cores, 128 data and 128 parity shards over GF(2^8) take about 10 seconds. The search grows
-with the square of a row's length, and 1,000 data and 4 parity shards over GF(2^16) take over a
+with the square of a row's length, and 1,000 data and 4 parity shards over GF(2^16) take about a
 minute.

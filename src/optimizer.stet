@@ -70,8 +70,9 @@ fn try_once(given: Matrix, search: Search, index: Int, edit best: Solution?) {
   matrix = factors.apply(given)
   bits = matrix.to_bits()
   for limit in reuse_limits {
-    paired = pairs.extract_pairs(reuse.reuse_outputs(bits, limit), edit rng)
-    plan = buffers.assign(order.arrange(paired, search.scratch, edit rng))
+    var circuit = reuse.reuse_outputs(bits, limit)
+    if search.scratch > 0 { circuit = pairs.extract_pairs(circuit, edit rng) }
+    plan = buffers.assign(order.arrange(circuit, search.scratch, edit rng))
     keep_better(edit best, Solution { scaling: factors, matrix, plan })
   }
 }

@@ -22,8 +22,9 @@ pub fn extract_pairs(take start: Circuit, edit rng: Rng) -> Circuit {
 type Search {
   circuit: Circuit,
   rows_with: List<List<Size>>,
-  bounds: List<Int>,   // No pair with this value is in more rows than this.
-  tallies: List<u32>,  // These are all zero between calls of `best_partner`.
+  bounds: List<Int>,     // No pair with this value is in more rows than this.
+  tallies: List<u32>,    // These are all zero between calls of `best_partner`.
+  partners: List<Size>,  // Room for `tally`, which needs one item more.
 }
 
 fn Search.new(take start: Circuit) -> Search {
@@ -33,7 +34,8 @@ fn Search.new(take start: Circuit) -> Search {
   }
 
   bounds = rows_with.map(rows => Int(rows.size))
-  Search { tallies: List.filled(start.inputs, u32(0)), circuit: start, rows_with, bounds }
+  (tallies, partners) = (List.filled(start.inputs, u32(0)), List.filled(start.inputs + 1, Size(0)))
+  Search { circuit: start, rows_with, bounds, tallies, partners }
 }
 
 // Extracts every pair that's in `level` rows, given that none is in more. Values that are in few
@@ -58,22 +60,32 @@ fn Search.exhaust(edit self, level: Int, edit rng: Rng) {
 
 // Returns the term that shares the most rows with this value, and how many rows that is.
 fn Search.best_partner(edit self, value: Size, edit rng: Rng) -> (Size, Int) {
-  for row in @rows_with[value] {
-    for term in @circuit.outputs[row] { @tallies[term] += 1 }
-  }
-
+  found = tally(@circuit.outputs, @rows_with[value], edit @tallies, edit @partners)
   @tallies[value] = 0
   var best = value, most = u32(1), best_rank = (Int.max_value(), u64(0))
-  for row in @rows_with[value] {
-    for term in @circuit.outputs[row] {
-      shared = replace(edit @tallies[term], 0)
-      if shared < max(most, 2) { continue }
-      rank = (Int(@rows_with[term].size), rng.next())
-      if shared > most or rank < best_rank { (best, most, best_rank) = (term, shared, rank) }
-    }
+  for term in @partners[..found] {
+    shared = replace(edit @tallies[term], 0)
+    if shared < max(most, 2) { continue }
+    rank = (Int(@rows_with[term].size), rng.next())
+    if shared > most or rank < best_rank { (best, most, best_rank) = (term, shared, rank) }
   }
 
   (best, Int(most))
+}
+
+// Counts the terms of these rows, lists each once in `seen`, and returns how many it listed. Every
+// term is stored, and only a new one is kept, because a branch here would be hard to predict.
+fn tally(terms_of: [List<Size>], rows: [Size], edit tallies: [u32], edit seen: [Size]) -> Size {
+  var count: Size = 0
+  for row in rows {
+    for term in terms_of[row] {
+      seen[count] = term
+      count += Int(tallies[term] == 0)
+      tallies[term] += 1
+    }
+  }
+
+  count
 }
 
 // Makes a temporary of two values, puts it in each row that has both, and returns its number.
@@ -91,5 +103,6 @@ fn Search.extract(edit self, a: Size, b: Size) -> Size {
   @bounds.push(both.size)
   @rows_with.push(both)
   @tallies.push(0)
+  @partners.push(0)
   temp
 }
