@@ -7,7 +7,7 @@ import ./matrix { Matrix }
 import ./order
 import ./pairs
 import ./reuse { Percent }
-import ./scaling { Freedom, Scaling }
+import ./scaling { Freedom, Scaler, Scaling }
 import ./schedule { Schedule }
 
 pub type Tries = Int where 1 <= it <= 1_000_000_000
@@ -16,9 +16,6 @@ pub data Search { scratch: Size, freedom: Freedom, tries: Tries, seed: u64 }
 
 // The matrix is the scaled one, which is what the schedule computes.
 pub data Solution { scaling: Scaling, matrix: Matrix, plan: Schedule }
-
-// The fewest ones don't always give the fewest XORs, so it pays to follow up many fair scalings.
-const descents_per_try = 4
 
 // No one of these is best for every matrix.
 const reuse_limits: List<Percent> = [100, 85, 0]
@@ -50,11 +47,12 @@ pub fn optimize(given: Matrix, search: Search) -> Solution {
 // affect the result.
 fn best_of_all(given: Matrix, search: Search) -> Solution {
   nothing: Solution? = none
+  scaler = Scaler.new(given, search.freedom)
   found = parallel.fold(
     search.tries + 1,
     64,
     nothing,
-    (edit best, index) => try_once(given, search, index, edit best),
+    (edit best, index) => try_once(given, scaler, search, index, edit best),
     (edit best, take later) => {
       if take later is some(solution) { keep_better(edit best, solution) }
     },
@@ -64,9 +62,9 @@ fn best_of_all(given: Matrix, search: Search) -> Solution {
 }
 
 // Try 0 is an extra one that leaves the matrix as it is, so that scaling can't make things worse.
-fn try_once(given: Matrix, search: Search, index: Int, edit best: Solution?) {
+fn try_once(given: Matrix, scaler: Scaler, search: Search, index: Int, edit best: Solution?) {
   var rng = random.stream(search.seed, index)
-  factors = sparse_scaling(given, if index == 0 { :off } else { search.freedom }, edit rng)
+  factors = (if index == 0 { scaler.unscaled() } else { scaler.sparse_scaling(edit rng) }).scaling
   matrix = factors.apply(given)
   bits = matrix.to_bits()
   for limit in reuse_limits {
@@ -75,12 +73,6 @@ fn try_once(given: Matrix, search: Search, index: Int, edit best: Solution?) {
     plan = buffers.assign(order.arrange(circuit, search.scratch, edit rng))
     keep_better(edit best, Solution { scaling: factors, matrix, plan })
   }
-}
-
-fn sparse_scaling(given: Matrix, freedom: Freedom, edit rng: Rng) -> Scaling {
-  found = List.filled_by(descents_per_try, _ => scaling.descend(given, freedom, edit rng))
-  found.min_by(factors => factors.apply(given).rows.sum(row => scaling.ones(given.field, row)))
-    else panic("there's always a descent")
 }
 
 fn keep_better(edit best: Solution?, take other: Solution) {

@@ -1,12 +1,10 @@
 // Looks for an equivalent matrix with fewer ones in its bits. Multiplying a row or a column by a
 // nonzero element keeps the rank of every submatrix, so the code repairs the same losses.
 import random { Rng }
-import ./field { Field }
+import ./factors { Chooser, Factor }
 import ./matrix { Matrix }
 
 pub type Freedom = both | rows | off
-
-pub type Factor = u32 where it != 0
 
 pub data Scaling { rows: List<Factor>, columns: List<Factor> }
 
@@ -26,109 +24,86 @@ fn Scaling.entry(self, given: Matrix, i: Int, j: Int) -> u32 {
   given.field.multiply(given.field.multiply(given.rows[i][j], @rows[i]), @columns[j])
 }
 
-// How many ones the bits of these elements have.
-pub fn ones(field: Field, elements: [u32]) -> Int {
-  var total = 0
-  for element in elements {
-    var product = element
-    for _ in 0..field.width {
-      total += product.count_ones()
-      product = field.times_x(product)
-    }
-  }
+// The fewest ones don't always give the fewest XORs, so it pays to follow up many fair scalings.
+const descents_per_try = 4
 
-  total
+// What all the tries share.
+pub type Scaler { given: read Matrix, freedom: Freedom, chooser: Chooser }
+
+pub fn Scaler.new(given: Matrix, freedom: Freedom) -> Scaler {
+  Scaler { given, freedom, chooser: Chooser.new(given.field) }
 }
 
-const lanes = 16
+// A scaling, with the entries that it gives, row by row, and how many ones their bits have.
+pub data Scaled { scaling: Scaling, entries: List<u32>, ones: Int = 0 }
 
-// The same count once the elements are multiplied by each of these factors, side by side. The ones
-// of e * f * x^c are wanted for each c, and that product is the XOR of f * x^(b + c) for each bit b
-// of e. So one table of the factors' shifts serves every element.
-simd fn ones_by_factor(field: Field, elements: [u32], factors: [u32; lanes]) -> [u64; lanes] {
-  var shifts = [factors; 64], totals = [u64(0); lanes]
-  for n in 1..2 * field.width {
-    for k in 0..lanes { shifts[n][k] = field.times_x(shifts[n - 1][k]) }
-  }
-
-  for element in elements {
-    for c in 0..field.width {
-      var products = [u32(0); lanes], bits = element
-      while bits != 0 {
-        shift = shifts[bits.trailing_zeros() + c]
-        for k in 0..lanes { products[k] ^= shift[k] }
-        bits &= bits - 1
-      }
-
-      for k in 0..lanes { totals[k] += u64(products[k].count_ones()) }
-    }
-  }
-
-  totals
+pub fn Scaler.unscaled(self) -> Scaled {
+  Scaled { scaling: Scaling.identity(@given), entries: @given.rows.flatten() }
 }
+
+// The best of a few descents. Only the columns start at random, so without them one is enough.
+pub fn Scaler.sparse_scaling(self, edit rng: Rng) -> Scaled {
+  if @freedom is :off { return @unscaled() }
+  var best = @descend(edit rng)
+  if @freedom is :rows { return best }
+  for _ in 1..descents_per_try {
+    other = @descend(edit rng)
+    if other.ones < best.ones { best = other }
+  }
+
+  best
+}
+
+type Side = rows | columns
 
 // Gives each row and each column its best factor in turn, until none of them gains. That ends at a
 // local minimum, which depends on the random factors that it starts from.
-pub fn descend(given: Matrix, freedom: Freedom, edit rng: Rng) -> Scaling {
-  field = given.field
-  var scaling = Scaling.identity(given)
-  if freedom is :off { return scaling }
-  if freedom is :both {
-    for edit factor in scaling.columns { factor = u32(rng.between(1, field.order() - 1)) }
+fn Scaler.descend(self, edit rng: Rng) -> Scaled {
+  var scaled = @unscaled()
+  if @freedom is :both {
+    for j in 0..@given.columns {
+      @scale(edit scaled, :columns, j, u32(rng.between(1, @given.field.order() - 1)))
+    }
   }
 
-  loop {
-    var has_gained = false
-    for i in 0..given.rows.size {
-      row = List.filled_by(given.columns, j => scaling.entry(given, i, j))
-      if improve(edit scaling.rows[i], field, row) { has_gained = true }
-    }
+  _ = @improve(edit scaled, :rows)
 
-    if freedom is :both {
-      for j in 0..given.columns {
-        column = List.filled_by(given.rows.size, i => scaling.entry(given, i, j))
-        if improve(edit scaling.columns[j], field, column) { has_gained = true }
-      }
-    }
+  // Once one side gains nothing, the other is as it was last left, which is at its best.
+  while @freedom is :both and @improve(edit scaled, :columns) and @improve(edit scaled, :rows) {}
+  scaled
+}
 
-    if not has_gained { return scaling }
+// Gives each line of one side its best factor, and says if any gained.
+fn Scaler.improve(self, edit scaled: Scaled, side: Side) -> Bool {
+  (rows, columns) = (@given.rows.size, @given.columns)
+  (lines, length) = if side is :rows { (rows, columns) } else { (columns, rows) }
+  var elements = List.filled(length, u32(0)), has_gained = false
+  scaled.ones = 0
+  for line in 0..lines {
+    (first, stride) = @locate(side, line)
+    for n, edit element in elements { element = scaled.entries[first + n * stride] }
+    (factor, ones) = @chooser.best_factor(elements)
+    scaled.ones += ones
+    if factor != 1 {
+      @scale(edit scaled, side, line, factor)
+      has_gained = true
+    }
+  }
+
+  has_gained
+}
+
+fn Scaler.scale(self, edit scaled: Scaled, side: Side, line: Size, factor: Factor) {
+  edit total = if side is :rows { scaled.scaling.rows[line] } else { scaled.scaling.columns[line] }
+  total = @chooser.multiply(total, factor)
+  (first, stride) = @locate(side, line)
+  for n in 0..if side is :rows { @given.columns } else { @given.rows.size } {
+    edit entry = scaled.entries[first + n * stride]
+    entry = @chooser.multiply(entry, factor)
   }
 }
 
-// Changes the factor of a row or a column if another gives it fewer ones, and says if it did.
-fn improve(edit factor: Factor, field: Field, line: [u32]) -> Bool {
-  var best: Factor = 1, fewest = ones(field, line)
-  for group in candidates(field, line).chunks(lanes) {
-    var factors = [u32(1); lanes]
-    for k, candidate in group { factors[k] = candidate }
-    for k, count in ones_by_factor(field, line, factors) {
-      if count < fewest { (best, fewest) = (factors[k], Int(count)) }
-    }
-  }
-
-  factor = field.multiply(factor, best)
-  best != 1
-}
-
-const most_candidates = 256
-
-// In a small field, every factor is tried. In a large one, hardly any of them would gain much, so
-// this takes those that turn one of the line's elements into a power of x near 1, which is sparse.
-fn candidates(field: Field, line: [u32]) -> List<Factor> {
-  if field.order() <= most_candidates { return List.filled_by(field.order() - 1, n => u32(n + 1)) }
-
-  powers = 16
-  lowest = u32(1) << (powers / 2)
-  var factors = List<Factor>()
-  for element in Set.of(line.filter(each => each != 0))
-      .keys()
-      .first_items(most_candidates / powers) {
-    var factor = field.inverse(field.multiply(element, lowest))
-    for _ in 0..powers {
-      factors.push(factor)
-      factor = field.times_x(factor)
-    }
-  }
-
-  factors
+// Where a line's first entry is, and how far it is to each next one.
+fn Scaler.locate(self, side: Side, line: Size) -> (Size, Size) {
+  if side is :rows { (line * @given.columns, 1) } else { (line, @given.columns) }
 }

@@ -1,27 +1,29 @@
 import random
-import ./field { Width }
+import ./field { Field }
+import ./plain_scaling
 import ./samples { Sample }
 
 fn descended(given: Matrix, freedom: Freedom, seed: u32) -> Scaling {
   var rng = random.new(seed)
-  descend(given, freedom, edit rng)
+  Scaler.new(given, freedom).sparse_scaling(edit rng).scaling
 }
 
-fn total_ones(matrix: Matrix) -> Int { matrix.rows.sum(row => ones(matrix.field, row)) }
+fn total_ones(matrix: Matrix) -> Int {
+  matrix.rows.sum(row => plain_scaling.ones(matrix.field, row))
+}
 
 test "the ones that are counted are those of the bits" (sample: Sample) {
   matrix = sample.matrix()
   expect total_ones(matrix) == matrix.to_bits().rows.sum(row => row.size)
 }
 
-test "counting side by side matches counting each product" (width: Width, seed: u32) {
-  field = Field.standard(width)
-  var rng = random.new(seed), factors = [u32(0); lanes]
-  for edit factor in factors { factor = u32(rng.below(field.order())) }
-  elements = List.filled_by(5, _ => u32(rng.below(field.order())))
-  for k, count in ones_by_factor(field, elements, factors) {
-    expect count == ones(field, elements.map(element => field.multiply(element, factors[k])))
-  }
+test "the scaling is the plain version's" (sample: Sample, freedom: Freedom) {
+  given = sample.matrix()
+  var rng = random.new(sample.seed), plain_rng = random.new(sample.seed)
+  found = Scaler.new(given, freedom).sparse_scaling(edit rng)
+  expect found.scaling == plain_scaling.sparse_scaling(given, freedom, edit plain_rng)
+  expect found.entries == found.scaling.apply(given).rows.flatten()
+  expect rng.next() == plain_rng.next()
 }
 
 test "a row of equal elements becomes a row of 1s, in a field of any size" {
