@@ -1,8 +1,10 @@
 // Searches for a short schedule, and only returns one that has been checked.
 import parallel
 import random { Rng }
+import ./bit_table
 import ./buffers
 import ./check
+import ./circuit { Circuit }
 import ./matrix { Matrix }
 import ./order
 import ./pairs
@@ -64,11 +66,17 @@ fn best_of_all(given: Matrix, search: Search) -> Solution {
 // Try 0 is an extra one that leaves the matrix as it is, so that scaling can't make things worse.
 fn try_once(given: Matrix, scaler: Scaler, search: Search, index: Int, edit best: Solution?) {
   var rng = random.stream(search.seed, index)
-  factors = (if index == 0 { scaler.unscaled() } else { scaler.sparse_scaling(edit rng) }).scaling
-  matrix = factors.apply(given)
-  bits = matrix.to_bits()
+  scaled = if index == 0 { scaler.unscaled() } else { scaler.sparse_scaling(edit rng) }
+  (factors, matrix) = (scaled.scaling, scaled.scaling.apply(given))
+  bits = bit_table.expand(given.field, scaled.entries, given.columns)
   for limit in reuse_limits {
-    var circuit = reuse.reuse_outputs(bits, limit)
+    reused = reuse.reuse_outputs(bits, limit)
+    var circuit = Circuit {
+      inputs: bits.columns,
+      outputs: reused.table.lists().nested(),
+      reuses: reused.reuses,
+    }
+
     if search.scratch > 0 { circuit = pairs.extract_pairs(circuit, edit rng) }
     plan = buffers.assign(order.arrange(circuit, search.scratch, edit rng))
     keep_better(edit best, Solution { scaling: factors, matrix, plan })

@@ -1,15 +1,27 @@
+import ./matrix { BitMatrix }
+import ./plain_reuse
+import ./samples { Sample }
+
 const staircase = BitMatrix {
   columns: 5,
   rows: [[0, 1, 2, 3, 4], [0, 1, 2], [0, 1, 2, 3], [0, 1, 2]],
 }
 
 test "each row builds on the nearest one that's finished" {
-  reused = reuse_outputs(staircase, 100)
-  expect reused.outputs == [[4], [0, 1, 2], [3], []]
+  reused = reuse_outputs(samples.packed(staircase), 100)
+  expect reused.table.lists().nested() == [[4], [0, 1, 2], [3], []]
   expect reused.reuses.map(reuse => (reuse.output, reuse.finished)) == [(3, 1), (2, 1), (0, 2)]
 }
 
 test "a lower limit leaves out the smaller savings" {
-  expect reuse_outputs(staircase, 35).reuses == [Reuse { output: 3, finished: 1 }]
-  expect reuse_outputs(staircase, 0).outputs == staircase.rows
+  expect reuse_outputs(samples.packed(staircase), 35).reuses == [Reuse { output: 3, finished: 1 }]
+  expect reuse_outputs(samples.packed(staircase), 0).table.lists().nested() == staircase.rows
+}
+
+test "the choices are the plain version's" (sample: Sample, limit: Percent) {
+  bits = sample.matrix().to_bits()
+  (reused, plain) =
+    (reuse_outputs(samples.packed(bits), limit), plain_reuse.reuse_outputs(bits, limit))
+  expect reused.reuses == plain.reuses
+  expect reused.table.lists().nested() == plain.outputs
 }

@@ -1,7 +1,8 @@
 // Matrices for the tests of several modules.
 import random
+import ./bit_table { BitTable }
 import ./field { Field, Width }
-import ./matrix { Matrix }
+import ./matrix { BitMatrix, Matrix }
 
 pub fn cauchy(width: Width, data_shards: Size, parity_shards: Size) -> Matrix {
   field = Field.standard(width)
@@ -10,6 +11,15 @@ pub fn cauchy(width: Width, data_shards: Size, parity_shards: Size) -> Matrix {
   })
 
   Matrix { field, columns: data_shards, rows }
+}
+
+pub fn packed(bits: BitMatrix) -> BitTable {
+  var table = BitTable.new(bits.rows.size, bits.columns)
+  for row, columns in bits.rows {
+    for column in columns { table.toggle(row, column) }
+  }
+
+  table
 }
 
 pub type Side = Int where 1 <= it <= 5

@@ -1,0 +1,116 @@
+// A matrix over GF(2) with its bits packed, for the search. Each row is a run of 512-bit blocks.
+import ./field { Field }
+import ./lists { Lists }
+
+pub const block_bits = 512
+
+pub type Block = [u64; 8]
+
+pub const no_bits: Block = [u64(0); 8]
+
+// There's a row of zeros after the last one, to pad a list of rows with.
+pub type BitTable {
+  pub readonly rows: Size,
+  pub readonly columns: Size,
+  pub readonly stride: Size,  // How many blocks each row has room for.
+  pub readonly blocks: List<Block>,
+}
+
+pub fn BitTable.new(rows: Size, columns: Size) -> BitTable {
+  stride = columns.ceil_div(block_bits)
+  BitTable { rows, columns, stride, blocks: List.filled((rows + 1) * stride, no_bits) }
+}
+
+// The same bits as `Matrix.to_bits`, from a matrix's entries, row by row.
+pub simd fn expand(field: Field, entries: [u32], columns: Size) -> BitTable {
+  width = field.width
+  var table = BitTable.new(entries.size / columns * width, columns * width)
+  for i in 0..entries.size / columns {
+    for j, element in entries.chunk(i, columns) {
+      var square = [u32(0); 32], product = element
+      for c in 0..width {
+        bit = u32(1) << c
+        for r in 0..32 {
+          square[r] |= if product & (u32(1) << r) != 0 { bit } else { 0 }
+        }
+
+        product = field.times_x(product)
+      }
+
+      (word, shift) = (j * width / 64, j * width % 64)
+      for r in 0..width {
+        table.toggle_word(i * width + r, word, u64(square[r]) <<% shift)
+        if shift + width > 64 {
+          table.toggle_word(i * width + r, word + 1, u64(square[r]) >> (64 - shift))
+        }
+      }
+    }
+  }
+
+  table
+}
+
+inline fn BitTable.toggle_word(edit self, row: Size, word: Size, bits: u64) {
+  @blocks[row * @stride + word / 8][word % 8] ^= bits
+}
+
+pub inline fn BitTable.toggle(edit self, row: Size, column: Size) {
+  @toggle_word(row, column / 64, u64(1) << (column % 64))
+}
+
+pub inline fn BitTable.row(self, row: Size) -> [Block] { @blocks.chunk(row, @stride) }
+
+pub fn BitTable.toggle_row(edit self, row: Size, other: [Block]) {
+  for n, edit block in @blocks.chunk(row, @stride) {
+    for k in 0..8 { block[k] ^= other[n][k] }
+  }
+}
+
+// Adds a column of zeros.
+pub inline fn BitTable.add_column(edit self) {
+  if @columns == @stride * block_bits { @widen() }
+  @columns += 1
+}
+
+// The stride is odd, so that the rows don't all fall in the same sets of the cache.
+fn BitTable.widen(edit self) {
+  stride = (@stride + @stride / 4 + 1) | 1
+  var blocks = List.filled((@rows + 1) * stride, no_bits)
+  for row in 0..@rows { blocks.chunk(row, stride)[..@stride].copy_from(@row(row)) }
+  (@stride, @blocks) = (stride, blocks)
+}
+
+// In how many columns two rows differ.
+pub inline fn BitTable.distance(self, a: Size, b: Size) -> Int {
+  var counts = [0; 8]
+  other = @row(b)
+  for n, block in @row(a) {
+    for k in 0..8 { counts[k] += (block[k] ^ other[n][k]).count_ones() }
+  }
+
+  var total = 0
+  for k in 0..8 { total += counts[k] }
+  total
+}
+
+pub inline fn BitTable.ones(self, row: Size) -> Int { @distance(row, @rows) }
+
+// For each row, the columns in which it has a one.
+pub fn BitTable.lists(self) -> Lists {
+  var lists = Lists.new()
+  for row in 0..@rows {
+    var size: Size = 0
+    for word in 0..@columns.ceil_div(64) {
+      var bits = @row(row)[word / 8][word % 8]
+      size += bits.count_ones()
+      while bits != 0 {
+        lists.add(u32(word * 64 + bits.trailing_zeros()))
+        bits &= bits - 1
+      }
+    }
+
+    lists.finish(size)
+  }
+
+  lists
+}
