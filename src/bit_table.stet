@@ -8,17 +8,30 @@ pub type Block = [u64; 8]
 
 pub const no_bits: Block = [u64(0); 8]
 
+inline fn count_ones(block: Block) -> Int {
+  var total = u64(0)
+  for k in 0..8 { total += u64(block[k].count_ones()) }
+  Int(total)
+}
+
+// The search keeps the numbers of rows and columns as u32s.
+pub type Index = Int where 0 <= it < 1 << 32
+
+// Enough for that many columns, with room to grow.
+type Stride = Int where 0 <= it <= 1 << 24
+
 // There's a row of zeros after the last one, to pad a list of rows with.
 pub type BitTable {
-  pub readonly rows: Size,
-  pub readonly columns: Size,
-  pub readonly stride: Size,  // How many blocks each row has room for.
-  pub readonly blocks: List<Block>,
+  pub readonly rows: Index,
+  pub readonly columns: Index,
+  stride: Stride,  // How many blocks each row has room for.
+  blocks: List<Block>,
 }
 
 pub fn BitTable.new(rows: Size, columns: Size) -> BitTable {
   stride = columns.ceil_div(block_bits)
-  BitTable { rows, columns, stride, blocks: List.filled((rows + 1) * stride, no_bits) }
+  blocks = List.filled((rows + 1) * stride, no_bits)
+  BitTable { rows, columns, stride, blocks }
 }
 
 // The same bits as `Matrix.to_bits`, from a matrix's entries, row by row.
@@ -50,15 +63,15 @@ pub simd fn expand(field: Field, entries: [u32], columns: Size) -> BitTable {
   table
 }
 
-inline fn BitTable.toggle_word(edit self, row: Size, word: Size, bits: u64) {
+inline fn BitTable.toggle_word(edit self, row: Index, word: Size, bits: u64) {
   @blocks[row * @stride + word / 8][word % 8] ^= bits
 }
 
-pub inline fn BitTable.toggle(edit self, row: Size, column: Size) {
+pub inline fn BitTable.toggle(edit self, row: Index, column: Index) {
   @toggle_word(row, column / 64, u64(1) << (column % 64))
 }
 
-pub inline fn BitTable.row(self, row: Size) -> [Block] { @blocks.chunk(row, @stride) }
+pub inline fn BitTable.row(self, row: Index) -> [Block] { @blocks.chunk(row, @stride) }
 
 pub fn BitTable.toggle_row(edit self, row: Size, other: [Block]) {
   for n, edit block in @blocks.chunk(row, @stride) {
@@ -82,14 +95,14 @@ fn BitTable.widen(edit self) {
 
 // In how many columns two rows differ.
 pub inline fn BitTable.distance(self, a: Size, b: Size) -> Int {
-  var counts = [0; 8]
+  var total = 0
   other = @row(b)
   for n, block in @row(a) {
-    for k in 0..8 { counts[k] += (block[k] ^ other[n][k]).count_ones() }
+    var different = no_bits
+    for k in 0..8 { different[k] = block[k] ^ other[n][k] }
+    total += count_ones(different)
   }
 
-  var total = 0
-  for k in 0..8 { total += counts[k] }
   total
 }
 
@@ -99,17 +112,15 @@ pub inline fn BitTable.ones(self, row: Size) -> Int { @distance(row, @rows) }
 pub fn BitTable.lists(self) -> Lists {
   var lists = Lists.new()
   for row in 0..@rows {
-    var size: Size = 0
     for word in 0..@columns.ceil_div(64) {
       var bits = @row(row)[word / 8][word % 8]
-      size += bits.count_ones()
       while bits != 0 {
         lists.add(u32(word * 64 + bits.trailing_zeros()))
         bits &= bits - 1
       }
     }
 
-    lists.finish(size)
+    lists.finish()
   }
 
   lists

@@ -1,6 +1,6 @@
 // Many short lists of numbers in one allocation. A list can shrink, but it can't grow.
 
-pub type Lists { spans: List<Span> = [], items: List<u32> = [] }
+pub type Lists { spans: List<Span> = [], items: List<u32> = [], finished: Size = 0 }
 
 data Span { start: Size, size: Size }
 
@@ -10,12 +10,14 @@ pub inline fn Lists.count(self) -> Size { @spans.size }
 
 pub inline fn Lists.size_of(self, list: Int) -> Size { @spans[list].size }
 
+pub fn Lists.total_size(self) -> Int { @spans.sum(span => span.size) }
+
 pub inline fn Lists.of(self, list: Int) -> edit [u32] {
   span = @spans[list]
   @items[span.start..span.start + span.size]
 }
 
-pub inline fn Lists.truncate(edit self, list: Int, size: Size) {
+inline fn Lists.truncate(edit self, list: Int, size: Size) {
   require size <= @size_of(list)
 
   @spans[list].size = size
@@ -24,13 +26,14 @@ pub inline fn Lists.truncate(edit self, list: Int, size: Size) {
 // Adds an item to the next list, which `finish` then ends.
 pub inline fn Lists.add(edit self, item: u32) { @items.push(item) }
 
-pub inline fn Lists.finish(edit self, size: Size) {
-  @spans.push(Span { start: @items.size - size, size })
+pub inline fn Lists.finish(edit self) {
+  @spans.push(Span { start: @finished, size: @items.size - @finished })
+  @finished = @items.size
 }
 
 pub inline fn Lists.push(edit self, items: [u32]) {
   for item in items { @add(item) }
-  @finish(items.size)
+  @finish()
 }
 
 // Every item is stored, and only some are kept, because a branch would be hard to predict.
@@ -44,6 +47,34 @@ pub inline fn Lists.retain(edit self, list: Int, is_kept: fn(u32) -> Bool) {
   }
 
   @truncate(list, kept)
+}
+
+// Removes whole lists, so the later ones get lower numbers.
+pub inline fn Lists.retain_lists(edit self, is_kept: fn(Int) -> Bool) {
+  var kept: Size = 0
+  for list in 0..@count() {
+    @spans[kept] = @spans[list]
+    kept += Int(is_kept(list))
+  }
+
+  @spans.truncate(kept)
+}
+
+// Moves the items that pass the test out of a list, and makes them the next list.
+pub inline fn Lists.split(edit self, list: Int, is_moved: fn(u32) -> Bool) {
+  (span, end) = (@spans[list], @items.size)
+  @items.grow_by(span.size, 0)
+  var kept: Size = 0, moved: Size = 0
+  for at in span.start..span.start + span.size {
+    item = @items[at]
+    (@items[span.start + kept], @items[end + moved]) = (item, item)
+    goes = Int(is_moved(item))
+    (kept, moved) = (kept + 1 - goes, moved + goes)
+  }
+
+  @truncate(list, kept)
+  @items.truncate(end + moved)
+  @finish()
 }
 
 // For each number below `limit`, the lists that have it, in ascending order.
@@ -67,7 +98,7 @@ pub fn Lists.inverted(self, limit: Size) -> Lists {
     }
   }
 
-  Lists { spans, items }
+  Lists { spans, items, finished: total }
 }
 
 pub fn Lists.nested(self) -> List<List<Size>> {

@@ -4,7 +4,6 @@ import random { Rng }
 import ./bit_table
 import ./buffers
 import ./check
-import ./circuit { Circuit }
 import ./matrix { Matrix }
 import ./order
 import ./pairs
@@ -71,13 +70,13 @@ fn try_once(given: Matrix, scaler: Scaler, search: Search, index: Int, edit best
   bits = bit_table.expand(given.field, scaled.entries, given.columns)
   for limit in reuse_limits {
     reused = reuse.reuse_outputs(bits, limit)
-    var circuit = Circuit {
-      inputs: bits.columns,
-      outputs: reused.table.lists().nested(),
-      reuses: reused.reuses,
+    draft = if search.scratch > 0 {
+      pairs.extract_pairs(reused, edit rng)
+    } else {
+      pairs.without_pairs(reused)
     }
 
-    if search.scratch > 0 { circuit = pairs.extract_pairs(circuit, edit rng) }
+    circuit = draft.circuit()
     plan = buffers.assign(order.arrange(circuit, search.scratch, edit rng))
     keep_better(edit best, Solution { scaling: factors, matrix, plan })
   }

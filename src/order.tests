@@ -1,6 +1,6 @@
 import random
 import ./buffers
-import ./pairs
+import ./plain_pairs
 import ./samples { Sample }
 
 // Each output's inputs, which no change of order may affect.
@@ -19,7 +19,7 @@ test "chains that are interleaved are taken one at a time" (seed: u8) {
 test "ordering changes neither the values nor the XORs" (sample: Sample) {
   bits = sample.matrix().to_bits()
   var rng = random.new(sample.seed)
-  paired = pairs.extract_pairs(Circuit { inputs: bits.columns, outputs: bits.rows }, edit rng)
+  paired = plain_pairs.extract_pairs(Circuit { inputs: bits.columns, outputs: bits.rows }, edit rng)
   arranged = arrange(paired, paired.temps.size, edit rng)
   expect values(arranged) == bits.rows
   expect buffers.assign(arranged).xors() == buffers.assign(paired).xors()
@@ -36,7 +36,7 @@ test "a temporary that doesn't fit is spelled out" (seed: u8) {
 test "any limit is kept, at no more than the direct cost" (sample: Sample, limit: u8) {
   bits = sample.matrix().to_bits()
   var rng = random.new(sample.seed)
-  paired = pairs.extract_pairs(Circuit { inputs: bits.columns, outputs: bits.rows }, edit rng)
+  paired = plain_pairs.extract_pairs(Circuit { inputs: bits.columns, outputs: bits.rows }, edit rng)
   arranged = arrange(paired, limit % 6, edit rng)
   plan = buffers.assign(arranged)
   expect values(arranged) == bits.rows

@@ -1,9 +1,12 @@
 import random
+import ./matrix { BitMatrix }
+import ./plain_pairs
 import ./samples { Sample }
 
 fn extracted(inputs: Size, rows: [List<Size>]) -> Circuit {
   var rng = random.new(1)
-  extract_pairs(Circuit { inputs, outputs: rows }, edit rng)
+  table = samples.packed(BitMatrix { columns: inputs, rows })
+  extract_pairs(Reused { table }, edit rng).circuit()
 }
 
 test "the commonest pair goes first, and a temporary can be part of another" {
@@ -25,4 +28,26 @@ test "the rows keep their values, and no two have a pair in common" (sample: Sam
   for row, terms in found.outputs {
     for other in found.outputs[..row] { expect terms.count(term => other.has(term)) <= 1 }
   }
+}
+
+fn expect_plain_pairs(bits: BitMatrix, seed: u32) {
+  var rng = random.new(seed), plain_rng = random.new(seed)
+  start = Circuit { inputs: bits.columns, outputs: bits.rows }
+  expect extract_pairs(Reused { table: samples.packed(bits) }, edit rng).circuit()
+    == plain_pairs.extract_pairs(start, edit plain_rng)
+  expect rng.next() == plain_rng.next()
+}
+
+test "the pairs are the plain version's" (sample: Sample) {
+  expect_plain_pairs(sample.matrix().to_bits(), sample.seed)
+}
+
+// These take several blocks, lists from the start, lists from partway through, and every plane.
+test "the pairs of wide, sparse and tall matrices are the plain version's" {
+  (rows, columns, ones) =
+    each((12, 1100, 300), (300, 1600, 3), (700, 500, 2), (1100, 6, 5), (200, 40, 20))
+  var rng = random.new(1)
+  all_columns = List.filled_by(columns, column => Size(column))
+  picked = List.filled_by(rows, _ => rng.sample(all_columns, ones).sorted())
+  expect_plain_pairs(BitMatrix { columns, rows: picked }, 1)
 }
