@@ -31,11 +31,6 @@ pub inline fn Lists.finish(edit self) {
   @finished = @items.size
 }
 
-pub inline fn Lists.push(edit self, items: [u32]) {
-  for item in items { @add(item) }
-  @finish()
-}
-
 // Every item is stored, and only some are kept, because a branch would be hard to predict.
 pub inline fn Lists.retain(edit self, list: Int, is_kept: fn(u32) -> Bool) {
   edit items = @of(list)
@@ -103,4 +98,14 @@ pub fn Lists.inverted(self, limit: Size) -> Lists {
 
 pub fn Lists.nested(self) -> List<List<Size>> {
   List.filled_by(@count(), list => @of(list).map(item => Size(item)))
+}
+
+pub fn Lists.of_nested(nested: [List<Size>]) -> Lists {
+  var lists = Lists {}
+  for items in nested {
+    for item in items { lists.add(u32(item)) }
+    lists.finish()
+  }
+
+  lists
 }

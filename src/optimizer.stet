@@ -5,7 +5,7 @@ import ./bit_table
 import ./buffers
 import ./check
 import ./matrix { Matrix }
-import ./order
+import ./order { Arranged }
 import ./pairs
 import ./reuse { Percent }
 import ./scaling { Freedom, Scaler, Scaling }
@@ -44,29 +44,39 @@ pub fn optimize(given: Matrix, search: Search) -> Solution {
   best
 }
 
+// Making a schedule takes as long as finding its circuit, so that's put off until it's needed.
+data Candidate { scaling: Scaling, arranged: Arranged, xors: Int, plan: Schedule? = none }
+
+// What decides between candidates that have the same number of XORs.
+fn Candidate.tie_break(edit self) -> (Size, Size) {
+  if @plan is none { @plan = buffers.assign(@arranged.circuit()) }
+  plan = @plan else panic("it was just made")
+  (plan.scratch, plan.steps.size)
+}
+
 // Each try has its own generator, and the earliest wins a tie, so the number of cores doesn't
 // affect the result.
 fn best_of_all(given: Matrix, search: Search) -> Solution {
-  nothing: Solution? = none
+  nothing: Candidate? = none
   scaler = Scaler.new(given, search.freedom)
-  found = parallel.fold(
+  var found = parallel.fold(
     search.tries + 1,
     64,
     nothing,
     (edit best, index) => try_once(given, scaler, search, index, edit best),
     (edit best, take later) => {
-      if take later is some(solution) { keep_better(edit best, solution) }
+      if take later is some(candidate) { keep_better(edit best, candidate) }
     },
-  )
+  ) else panic("there's always a try")
 
-  found else panic("there's always a try")
+  plan = take found.plan else buffers.assign(found.arranged.circuit())
+  Solution { scaling: found.scaling, matrix: found.scaling.apply(given), plan }
 }
 
 // Try 0 is an extra one that leaves the matrix as it is, so that scaling can't make things worse.
-fn try_once(given: Matrix, scaler: Scaler, search: Search, index: Int, edit best: Solution?) {
+fn try_once(given: Matrix, scaler: Scaler, search: Search, index: Int, edit best: Candidate?) {
   var rng = random.stream(search.seed, index)
   scaled = if index == 0 { scaler.unscaled() } else { scaler.sparse_scaling(edit rng) }
-  (factors, matrix) = (scaled.scaling, scaled.scaling.apply(given))
   bits = bit_table.expand(given.field, scaled.entries, given.columns)
   for limit in reuse_limits {
     reused = reuse.reuse_outputs(bits, limit)
@@ -76,15 +86,17 @@ fn try_once(given: Matrix, scaler: Scaler, search: Search, index: Int, edit best
       pairs.without_pairs(reused)
     }
 
-    circuit = draft.circuit()
-    plan = buffers.assign(order.arrange(circuit, search.scratch, edit rng))
-    keep_better(edit best, Solution { scaling: factors, matrix, plan })
+    arranged = order.arrange(draft, search.scratch, edit rng)
+    xors = arranged.xors()
+    keep_better(edit best, Candidate { scaling: scaled.scaling, arranged, xors })
   }
 }
 
-fn keep_better(edit best: Solution?, take other: Solution) {
-  if best is some(known) and cost(known.plan) <= cost(other.plan) { return }
+fn keep_better(edit best: Candidate?, take other: Candidate) {
+  if edit best is some(known) {
+    if known.xors < other.xors { return }
+    if known.xors == other.xors and known.tie_break() <= other.tie_break() { return }
+  }
+
   best = other
 }
-
-fn cost(plan: Schedule) -> (Int, Size, Size) { (plan.xors(), plan.scratch, plan.steps.size) }

@@ -1,5 +1,9 @@
 import ./field { Field }
-import ./samples
+import ./plain_order
+import ./plain_pairs
+import ./plain_reuse
+import ./plain_scaling
+import ./samples { Sample }
 
 fn shortest(given: Matrix, freedom: Freedom, scratch: Size) -> Schedule {
   optimize(given, Search { scratch, freedom, tries: 3, seed: 0 }).plan
@@ -24,4 +28,35 @@ test "a matrix that can't be improved is left as it is" {
   found = optimize(given, Search { scratch: 4, freedom: :both, tries: 3, seed: 0 })
   expect found.scaling == Scaling.identity(given)
   expect found.plan == schedule.direct(given.to_bits())
+}
+
+// The whole search from the plain parts, with a schedule made for every circuit.
+fn plain_search(given: Matrix, search: Search) -> Solution {
+  var found = List<Solution>()
+  for index in 0..=search.tries {
+    var rng = random.stream(search.seed, index)
+    freedom = if index == 0 { Freedom.off } else { search.freedom }
+    factors = plain_scaling.sparse_scaling(given, freedom, edit rng)
+    matrix = factors.apply(given)
+    for limit in [100, 85, 0] {
+      var circuit = plain_reuse.reuse_outputs(matrix.to_bits(), limit)
+      if search.scratch > 0 { circuit = plain_pairs.extract_pairs(circuit, edit rng) }
+      plan = buffers.assign(plain_order.arrange(circuit, search.scratch, edit rng))
+      found.push(Solution { scaling: factors, matrix, plan })
+    }
+  }
+
+  found.min_by(each => (each.plan.xors(), each.plan.scratch, each.plan.steps.size))
+    else panic("there's always a try")
+}
+
+test "the solution is the plain search's" (sample: Sample, scratch: u8, freedom: Freedom) {
+  search = Search { scratch: scratch % 6, freedom, tries: 2, seed: sample.seed }
+  expect optimize(sample.matrix(), search) == plain_search(sample.matrix(), search)
+}
+
+test "the solution for a real code is the plain search's" {
+  given = each(samples.cauchy(8, 10, 4), samples.cauchy(16, 5, 3))
+  search = Search { scratch: each(2, 100), freedom: :both, tries: 1, seed: 0 }
+  expect optimize(given, search) == plain_search(given, search)
 }

@@ -5,24 +5,59 @@
 // it's worked out again for them. Either way, the total stays within the cost with no pairs.
 import random { Rng }
 import ./circuit { Circuit }
+import ./lists { Lists }
+import ./pairs { Draft }
 
 // Only the readers of this many of the latest temporaries are considered for the next place, so
 // that the time for each doesn't grow with the matrix.
 const window = 64
 
-pub fn arrange(circuit: Circuit, limit: Size, edit rng: Rng) -> Circuit {
-  if limit == 0 { return circuit.without_temps(_ => true) }
+// A draft, with the temporaries that take the place of its own.
+pub type Arranged {
+  draft: Draft,
+  placed: Lists,
+  last_values: List<u32>,  // For each of the draft's temporaries, its last number among those.
+}
 
-  var walk = Walk.new(circuit, limit)
-  var starts = List.filled_by(circuit.temps.size, temp => Size(temp))
+pub fn arrange(take draft: Draft, limit: Size, edit rng: Rng) -> Arranged {
+  if limit == 0 and draft.temps.count() > 0 {
+    return arrange(Draft.of(draft.circuit().without_temps(_ => true)), 0, edit rng)
+  }
+
+  var walk = Walk.new(draft, limit)
+  var starts = List.filled_by(draft.temps.count(), temp => u32(temp))
   rng.shuffle(edit starts)
   for start in starts {
+    if walk.temps[start].value != not_placed { continue }
     walk.build(start)
     while walk.best_reader(edit rng) is some(next) { walk.build(next) }
   }
 
-  outputs = circuit.outputs.map(terms => terms.map(term => walk.new_term(term)))
-  arranged = Circuit { inputs: circuit.inputs, temps: walk.placed, outputs, reuses: circuit.reuses }
+  (placed, last_values) = (take walk.placed, walk.temps.map(temp => temp.value))
+  Arranged { draft, placed, last_values }
+}
+
+// The XORs that its schedule will have. This is far quicker than making the schedule.
+pub fn Arranged.xors(self) -> Int {
+  inputs = @draft.inputs
+  var is_used = List.filled(inputs + @placed.count(), false), total = @draft.output_xors
+  for temp, value in @last_values { is_used[value] = @draft.rows_with.size_of(inputs + temp) > 0 }
+  for place in reverse 0..@placed.count() {
+    if not is_used[inputs + place] { continue }
+    for term in @placed.of(place) { is_used[term] = true }
+    total += @placed.size_of(place) - 1
+  }
+
+  total
+}
+
+pub fn Arranged.circuit(self) -> Circuit {
+  var arranged = Circuit { ..@draft.circuit(), temps: @placed.nested() }
+  for edit terms in arranged.outputs {
+    for edit term in terms {
+      if term >= @draft.inputs { term = @last_values[term - @draft.inputs] }
+    }
+  }
 
   // Some may have been given up before anything read them, or after just one reader. The latter
   // are only dropped if they're made of inputs, since moving those later keeps nothing else alive.
@@ -34,106 +69,148 @@ pub fn arrange(circuit: Circuit, limit: Size, edit rng: Rng) -> Circuit {
 }
 
 type Walk {
-  circuit: read Circuit,
+  draft: read Draft,
   limit: Size,
   temps: List<Temp>,
-  alive: List<Size> = [],         // The latest is last.
-  placed: List<List<Size>> = [],  // The temporaries of the new circuit.
+  needs: Lists,                 // For each temporary, the temporaries among its terms.
+  readers: Lists,               // The temporaries that need it, and haven't been placed.
+  alive: List<u32> = [],        // The latest is last.
+  placed: Lists = Lists.new(),  // The temporaries of the new circuit.
 }
 
+// This is an input's number, so no temporary has it.
+const not_placed: u32 = 0
+
 data Temp {
-  needs: List<Size>,         // The temporaries among its terms.
-  readers: List<Size> = [],  // The temporaries that need it, and haven't been placed.
-  place: Size? = none,       // Where it was last worked out.
+  share: F64,  // How much of it one reader counts as freeing.
+  has_readers: Bool,
+  value: u32 = not_placed,  // Its number in the new circuit, from when it was last worked out.
   is_alive: Bool = false,
 }
 
-fn Walk.new(circuit: Circuit, limit: Size) -> Walk {
-  var temps = List<Temp>()
-  for reader, terms in circuit.temps {
-    needs = terms.filter_map(term => circuit.temp_of(term))
-    for need in needs { temps[need].readers.push(reader) }
-    temps.push(Temp { needs })
+fn share_of(readers: Size) -> F64 { 1.0 / F64(max(readers, 1)) }
+
+fn Walk.new(draft: Draft, limit: Size) -> Walk {
+  var needs = Lists.new()
+  for temp in 0..draft.temps.count() {
+    for term in draft.temps.of(temp) {
+      if term >= draft.inputs { needs.add(u32(term - draft.inputs)) }
+    }
+
+    needs.finish()
   }
 
-  Walk { circuit, limit, temps }
-}
+  readers = needs.inverted(needs.count())
+  temps = List.filled_by(needs.count(), temp => {
+    Temp { share: share_of(readers.size_of(temp)), has_readers: readers.size_of(temp) > 0 }
+  })
 
-// A term's number in the new circuit.
-fn Walk.new_term(self, term: Size) -> Size {
-  temp = @circuit.temp_of(term) else return term
-  place = @temps[temp].place else panic("a temporary is placed before it's read")
-  @circuit.inputs + place
+  Walk { draft, limit, temps, needs, readers }
 }
 
 // Of the temporaries that read one that's alive, returns the one that would leave the fewest alive.
-fn Walk.best_reader(self, edit rng: Rng) -> Size? {
-  var best: Size? = none, lowest = F64.infinity()
+fn Walk.best_reader(self, edit rng: Rng) -> u32? {
+  var best = u32(0), lowest = F64.infinity()
   for temp in @alive.last_items(window) {
-    for reader in @temps[temp].readers {
+    for reader in @readers.of(temp) {
       growth = @growth(reader) + rng.float() * 0.1
-      if growth < lowest { (best, lowest) = (reader, growth) }
+      best = if growth < lowest { reader } else { best }
+      lowest = if growth < lowest { growth } else { lowest }
     }
   }
 
-  best
+  if lowest < F64.infinity() { best } else { none }
 }
 
 // Estimates how many more temporaries would be alive after building this one. Reading one that has
 // n readers left counts as freeing 1/n of it.
-fn Walk.growth(self, temp: Size) -> F64 {
-  var growth = if @temps[temp].readers.is_empty() { 0.0 } else { 1.0 }
-  for need in @temps[temp].needs {
+fn Walk.growth(self, temp: u32) -> F64 {
+  var growth = F64(Int(@temps[temp].has_readers))
+  for need in @needs.of(temp) {
     if not @temps[need].is_alive { growth += @growth(need) }
-    growth -= 1.0 / F64(max(@temps[need].readers.size, 1))
+    growth -= @temps[need].share
   }
 
   growth
 }
 
-// Places a temporary, after any that it needs.
-fn Walk.build(edit self, temp: Size) {
-  if @temps[temp].place is not none { return }
-  needs = copy @temps[temp].needs
-  for need in needs { @build(need) }
-  for need in needs {
-    is_worth_redoing = not @temps[need].is_alive and @temps[need].readers.size > 1
+// Places a temporary that hasn't been placed, after any that it needs.
+fn Walk.build(edit self, temp: u32) {
+  count = @needs.size_of(temp)
+  for n in 0..count {
+    need = @needs.of(temp)[n]
+    if @temps[need].value == not_placed { @build(need) }
+  }
+
+  for n in 0..count {
+    need = @needs.of(temp)[n]
+    is_worth_redoing = not @temps[need].is_alive and @readers.size_of(need) > 1
     if is_worth_redoing and @alive.size < @limit { @place(need) }
   }
 
-  for need in needs { @temps[need].readers.retain(reader => reader != temp) }
+  for need in @needs.of(temp) {
+    @readers.retain(need, reader => reader != temp)
+    left = @readers.size_of(need)
+    (@temps[need].share, @temps[need].has_readers) = (share_of(left), left > 0)
+  }
+
   @place(temp)
 }
 
 // Works out a temporary. If there's no room for it, this gives up the one that's cheapest to redo.
-fn Walk.place(edit self, temp: Size) {
-  @placed.push(@available_terms(temp))
-  @temps[temp].place = @placed.size - 1
-  for other in @alive {
-    if @temps[other].readers.is_empty() { @temps[other].is_alive = false }
+fn Walk.place(edit self, temp: u32) {
+  @add_available_terms(temp)
+  @temps[temp].value = u32(@draft.inputs + @placed.count())
+  @placed.finish()
+
+  var kept: Size = 0
+  for at in 0..@alive.size {
+    other = @alive[at]
+    @alive[kept] = other
+    @temps[other].is_alive = @temps[other].has_readers
+    kept += Int(@temps[other].is_alive)
   }
 
-  @alive.retain(other => @temps[other].is_alive)
-  if @alive.size == @limit {
-    cheapest =
-      @alive.find_min_by(other => @available_terms(other).size) else panic("the limit isn't 0")
-    @temps[@alive.remove(cheapest)].is_alive = false
-  }
-
+  @alive.truncate(kept)
+  if @alive.size == @limit { @temps[@alive.remove(@cheapest_alive())].is_alive = false }
   @temps[temp].is_alive = true
   @alive.push(temp)
 }
 
-// The terms of a temporary in the new circuit, with those that aren't alive spelled out.
-fn Walk.available_terms(self, temp: Size) -> List<Size> {
-  var terms = List<Size>()
-  for term in @circuit.temps[temp] {
-    if @circuit.temp_of(term) is some(need) and not @temps[need].is_alive {
-      terms.append(@available_terms(need))
+// Adds the terms of a temporary to the new circuit, with those that aren't alive spelled out.
+fn Walk.add_available_terms(edit self, temp: u32) {
+  for term in @draft.temps.of(temp) {
+    if term < @draft.inputs {
+      @placed.add(term)
+    } else if @temps[term - @draft.inputs].is_alive {
+      @placed.add(@temps[term - @draft.inputs].value)
     } else {
-      terms.push(@new_term(term))
+      @add_available_terms(u32(term - @draft.inputs))
+    }
+  }
+}
+
+// Where the first temporary with the fewest available terms is in `alive`.
+fn Walk.cheapest_alive(self) -> Size {
+  var cheapest: Size = 0, fewest = Int.max_value()
+  for at, temp in @alive {
+    if @draft.temps.size_of(temp) >= fewest { continue }
+    terms = @count_available_terms(temp, fewest)
+    if terms < fewest { (cheapest, fewest) = (at, terms) }
+  }
+
+  cheapest
+}
+
+// This stops counting once it has `enough`.
+fn Walk.count_available_terms(self, temp: u32, enough: Int) -> Int {
+  var count: Int = @draft.temps.size_of(temp)
+  for need in @needs.of(temp) {
+    if count >= enough { break }
+    if not @temps[need].is_alive {
+      count += @count_available_terms(need, enough - count + 1) - 1
     }
   }
 
-  terms
+  count
 }

@@ -1,7 +1,13 @@
 import random
 import ./buffers
+import ./plain_order
 import ./plain_pairs
+import ./plain_reuse
 import ./samples { Sample }
+
+fn arranged_circuit(circuit: Circuit, limit: Size, edit rng: Rng) -> Circuit {
+  arrange(Draft.of(circuit), limit, edit rng).circuit()
+}
 
 // Each output's inputs, which no change of order may affect.
 fn values(circuit: Circuit) -> List<List<Size>> {
@@ -13,14 +19,14 @@ test "chains that are interleaved are taken one at a time" (seed: u8) {
   tangled = Circuit { inputs: 6, temps, outputs: [[6, 10], [7, 11], [9], [8, 9], [10], [11]] }
   var rng = random.new(seed)
   expect buffers.assign(tangled).scratch == 3
-  expect buffers.assign(arrange(tangled, 3, edit rng)).scratch == 1
+  expect buffers.assign(arranged_circuit(tangled, 3, edit rng)).scratch == 1
 }
 
 test "ordering changes neither the values nor the XORs" (sample: Sample) {
   bits = sample.matrix().to_bits()
   var rng = random.new(sample.seed)
   paired = plain_pairs.extract_pairs(Circuit { inputs: bits.columns, outputs: bits.rows }, edit rng)
-  arranged = arrange(paired, paired.temps.size, edit rng)
+  arranged = arranged_circuit(paired, paired.temps.size, edit rng)
   expect values(arranged) == bits.rows
   expect buffers.assign(arranged).xors() == buffers.assign(paired).xors()
 }
@@ -29,7 +35,7 @@ test "a temporary that doesn't fit is spelled out" (seed: u8) {
   both = Circuit { inputs: 4, temps: [[0, 1], [2, 3], [4, 5]], outputs: [[4], [5], [6], [6]] }
   var rng = random.new(seed)
   limit = each(0..=2)
-  plan = buffers.assign(arrange(both, limit, edit rng))
+  plan = buffers.assign(arranged_circuit(both, limit, edit rng))
   expect (plan.scratch, plan.xors()) == (limit, [8, 4, 3][limit])
 }
 
@@ -37,8 +43,22 @@ test "any limit is kept, at no more than the direct cost" (sample: Sample, limit
   bits = sample.matrix().to_bits()
   var rng = random.new(sample.seed)
   paired = plain_pairs.extract_pairs(Circuit { inputs: bits.columns, outputs: bits.rows }, edit rng)
-  arranged = arrange(paired, limit % 6, edit rng)
+  arranged = arranged_circuit(paired, limit % 6, edit rng)
   plan = buffers.assign(arranged)
   expect values(arranged) == bits.rows
   expect plan.scratch <= limit % 6 and plan.xors() <= bits.direct_xors()
+}
+
+test "the order is the plain version's, and its XORs are the schedule's" (
+  sample: Sample,
+  limit: u8,
+) {
+  var rng = random.new(sample.seed)
+  paired =
+    plain_pairs.extract_pairs(plain_reuse.reuse_outputs(sample.matrix().to_bits(), 100), edit rng)
+  var plain_rng = copy rng
+  arranged = arrange(Draft.of(paired), limit % 8, edit rng)
+  plan = buffers.assign(plain_order.arrange(paired, limit % 8, edit plain_rng))
+  expect buffers.assign(arranged.circuit()) == plan and arranged.xors() == plan.xors()
+  expect rng.next() == plain_rng.next()
 }

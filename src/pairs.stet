@@ -15,6 +15,26 @@ pub data Draft {
   temps: Lists,      // Each one's terms are inputs or earlier temporaries.
   rows_with: Lists,  // For each value, the outputs that have it as a term.
   reuses: List<Reuse>,
+  output_xors: Int,  // What the outputs cost, once the temporaries are there.
+}
+
+pub fn Draft.of(circuit: Circuit) -> Draft {
+  rows = Lists.of_nested(circuit.outputs)
+  Draft {
+    inputs: circuit.inputs,
+    outputs: circuit.outputs.size,
+    temps: Lists.of_nested(circuit.temps),
+    rows_with: rows.inverted(circuit.inputs + circuit.temps.size),
+    reuses: circuit.reuses,
+    output_xors: output_xors(rows, circuit.reuses),
+  }
+}
+
+// A copy isn't an XOR.
+fn output_xors(rows: Lists, reuses: [Reuse]) -> Int {
+  var total = reuses.count(reuse => rows.size_of(reuse.output) > 0)
+  for row in 0..rows.count() { total += max(rows.size_of(row) - 1, 0) }
+  total
 }
 
 pub fn Draft.circuit(self) -> Circuit {
@@ -24,8 +44,15 @@ pub fn Draft.circuit(self) -> Circuit {
 
 pub fn without_pairs(start: Reused) -> Draft {
   (inputs, outputs) = (start.table.columns, start.table.rows)
-  rows_with = start.table.lists().inverted(inputs)
-  Draft { inputs, outputs, temps: Lists.new(), rows_with, reuses: start.reuses }
+  rows = start.table.lists()
+  Draft {
+    inputs,
+    outputs,
+    temps: Lists.new(),
+    rows_with: rows.inverted(inputs),
+    reuses: start.reuses,
+    output_xors: output_xors(rows, start.reuses),
+  }
 }
 
 // There are many ties, and `rng` breaks them, so another call may find a shorter circuit.
@@ -35,6 +62,7 @@ pub fn extract_pairs(take start: Reused, edit rng: Rng) -> Draft {
   while search.bounds.max() is some(level) and level >= 2 { search.exhaust(level, edit rng) }
   search.skip_unused(edit rng)
   draft.temps = merged_pairs(draft.inputs, search.pairs, edit search.rows_with)
+  draft.output_xors -= search.terms_saved
   Draft { ..draft, rows_with: take search.rows_with }
 }
 
@@ -46,6 +74,7 @@ type Search {
   bounds: List<u32>,  // No pair with this value is in more rows than this.
   marks: List<u32>,   // For each row, the last extraction that had to look at it.
   pairs: List<(u32, u32)> = [],
+  terms_saved: Int = 0,
   unused_draws: Int = 0,  // Random numbers that are owed, though they decide nothing.
 }
 
@@ -153,6 +182,7 @@ inline fn Search.extract(edit self, a: u32, b: u32) -> u32 {
   @rows_with.retain(b, row => @marks[row] == temp)
   @finder.substitute(a, b, @rows_with)
   @pairs.push((a, b))
+  @terms_saved += @rows_with.size_of(temp)
   @bounds.push(u32(@rows_with.size_of(temp)))
   temp
 }
