@@ -1,9 +1,9 @@
 // Times a schedule and the direct method on the same random data, with the same engine.
 import random { Rng }
-import ./engine { Memory, Program }
+import ./engine { Memory, Passes, Program }
 import ./matrix { BitMatrix, Matrix }
 import ./optimizer { Solution }
-import ./schedule { Schedule }
+import ./schedule
 
 // The fastest run in nanoseconds, with a pass over the buffers for each XOR, and for each step.
 // Both are shown, because the direct method gains far more from the second than a schedule does.
@@ -15,9 +15,16 @@ pub data Speeds { bytes: Int, given: Times, scaled: Times, schedule: Times }
 pub type DataSize = Int where 1 <= it <= 1 << 40
 
 const most_rounds = 25
+
+// Another round is only begun if it should end within this time.
 const enough_time = 1s
 
-type Contender { program: Program, fastest: Int = Int.max_value() }
+// A program, the bits that it has to compute, and its fastest runs so far.
+type Method {
+  program: Program,
+  bits: read BitMatrix,
+  fastest: Times = Times { by_xor: Int.max_value(), by_step: Int.max_value() },
+}
 
 // The data is rounded up to whole stripes.
 pub fn measure(given: Matrix, found: Solution, bytes: DataSize, seed: u64) -> Speeds {
@@ -27,44 +34,46 @@ pub fn measure(given: Matrix, found: Solution, bytes: DataSize, seed: u64) -> Sp
   var memory = Memory.random(found.plan, stripes, edit rng)
   (given_bits, scaled_bits) = (given.to_bits(), found.matrix.to_bits())
 
-  var contenders = List<Contender>()
-  for (plan, bits) in [
-    (schedule.direct(given_bits), given_bits),
-    (schedule.direct(scaled_bits), scaled_bits),
-    (found.plan, scaled_bits),
-  ] {
-    contenders.push(verified(plan.in_pairs(), bits, edit memory, edit rng))
-    contenders.push(verified(plan, bits, edit memory, edit rng))
+  // If the matrix wasn't scaled, there's only one direct method to time.
+  var methods = List<Method>()
+  if given_bits != scaled_bits {
+    methods.push(Method { program: memory.compile(schedule.direct(given_bits)), bits: given_bits })
   }
 
-  race(edit contenders, edit memory)
-  times = List.filled_by(3, i => Times {
-    by_xor: contenders[2 * i].fastest,
-    by_step: contenders[2 * i + 1].fastest,
-  })
-
-  Speeds { bytes: stripes * stripe_bytes, given: times[0], scaled: times[1], schedule: times[2] }
+  methods.push(Method { program: memory.compile(schedule.direct(scaled_bits)), bits: scaled_bits })
+  methods.push(Method { program: memory.compile(found.plan), bits: scaled_bits })
+  race(edit methods, edit memory, edit rng)
+  [.., scaled, planned] = methods else panic("there are at least two methods")
+  Speeds {
+    bytes: stripes * stripe_bytes,
+    given: methods[0].fastest,
+    scaled: scaled.fastest,
+    schedule: planned.fastest,
+  }
 }
 
-// Compiles a schedule, and checks all the parity of one run.
-fn verified(plan: Schedule, bits: BitMatrix, edit memory: Memory, edit rng: Rng) -> Contender {
-  program = memory.compile(plan)
-  memory.spoil_results(edit rng)
-  memory.run(program)
-  if not memory.has_parity(bits) { panic("a run on random data gave the wrong parity") }
-  Contender { program }
-}
-
-// They take turns, so that a busy moment on the machine doesn't fall on just one.
-fn race(edit contenders: [Contender], edit memory: Memory) {
+// They take turns, so that a busy moment on the machine doesn't fall on just one. All the parity
+// of each one's first run is checked, and nothing else is running while one is timed.
+fn race(edit methods: [Method], edit memory: Memory, edit rng: Rng) {
   started = Clock.monotonic()
-  for _ in 0..most_rounds {
-    for edit contender in contenders {
-      before = FineClock.nanos()
-      memory.run(contender.program)
-      contender.fastest = min(contender.fastest, FineClock.nanos() - before)
+  for round in 1..=most_rounds {
+    for edit method in methods {
+      for passes in Passes.all {
+        before = FineClock.nanos()
+        memory.run(method.program, passes)
+        method.fastest.record(passes, FineClock.nanos() - before)
+        if round == 1 and not memory.take_parity(method.bits, edit rng) {
+          panic("a run on random data gave the wrong parity")
+        }
+      }
     }
 
-    if Clock.monotonic() - started >= enough_time { break }
+    spent = Clock.monotonic() - started
+    if spent + spent / round > enough_time { break }
   }
+}
+
+fn Times.record(edit self, passes: Passes, nanos: Int) {
+  edit fastest = if passes is :per_xor { @by_xor } else { @by_step }
+  fastest = min(fastest, nanos)
 }

@@ -1,133 +1,161 @@
 // Runs a schedule on real bytes. A buffer is a packet, and a stripe is one packet for each input
 // and each output. The whole schedule runs on one stripe before the next, so that what it works on
 // stays in the nearest cache, and every stripe uses the same scratch packets.
+import parallel
 import random { Rng }
 import ./matrix { BitMatrix }
+import ./packets { Ahead, Packet, add, packet_words, store }
 import ./schedule { Schedule }
 
-// A packet fits in 12 of AVX2's 16 registers, so a step loads each source once and stores once.
-// It's an array of 64-byte rows because a flat array of this size would be kept on the stack.
-const rows = 6
-pub const packet_bytes = 64 * rows
+pub const packet_bytes = 8 * packet_words
 
-type Packet = [[u64; 8]; rows]
+// The scratch packets come first, and then each stripe's inputs and outputs. The outputs and the
+// scratch hold noise before a run that's checked, so that it can't pass on an earlier one's work.
+pub type Memory { inputs: Size, outputs: Size, scratch: Size, stripes: Size, words: List<u64> }
 
-const zeros: Packet = [[u64(0); 8]; rows]
-
-// The scratch packets come first, and then each stripe's inputs and outputs.
-pub type Memory { inputs: Size, outputs: Size, scratch: Size, stripes: Size, packets: List<Packet> }
+// About how much a core takes at a time, when it fills or checks the memory.
+const batch_words = 1 << 19
 
 // Returns random data, with room for this schedule's outputs and scratch.
 pub fn Memory.random(plan: Schedule, stripes: Size, edit rng: Rng) -> Memory {
   count = plan.scratch + stripes * (plan.inputs + plan.outputs)
-  packets = List.filled_by(count, _ => random_packet(edit rng))
-  Memory { inputs: plan.inputs, outputs: plan.outputs, scratch: plan.scratch, stripes, packets }
-}
+  seed = rng.next()
+  var words = List.filled(count * packet_words, u64(0))
+  words.parallel_chunks(batch_words, (start, edit batch) => {
+    var stream = random.stream(seed, start)
+    packets.fill_at_random(edit batch, packets.random_packet(edit stream))
+  })
 
-fn random_packet(edit rng: Rng) -> Packet {
-  var packet = zeros
-  for edit row in packet {
-    for edit word in row { word = rng.next() }
-  }
-
-  packet
+  Memory { inputs: plan.inputs, outputs: plan.outputs, scratch: plan.scratch, stripes, words }
 }
 
 fn Memory.stripe_size(self) -> Size { @inputs + @outputs }
 
-fn Memory.first_input(self, stripe: Size) -> Size { @scratch + stripe * @stripe_size() }
+// Whether every output is the XOR of its row's inputs. It leaves noise in place of the results.
+pub fn Memory.take_parity(edit self, bits: BitMatrix, edit rng: Rng) -> Bool {
+  require bits.columns == @inputs, bits.rows.size == @outputs
 
-// Fills the outputs and the scratch with noise, so that a run can't pass on an earlier one's work.
-pub fn Memory.spoil_results(edit self, edit rng: Rng) {
-  noise = random_packet(edit rng)
-  @packets[..@scratch].fill(noise)
-  for stripe in 0..@stripes {
-    @packets[@first_input(stripe) + @inputs..@first_input(stripe + 1)].fill(noise)
-  }
+  noise = packets.random_packet(edit rng)
+  for index in 0..@scratch { store(edit @words, index, noise) }
+
+  batch = batch_words.round_up(@stripe_size() * packet_words)
+  edit stripes = @words[@scratch * packet_words..]
+  var are_right = List.filled(stripes.size.ceil_div(batch), false)
+  parallel.each_index(are_right.size, n => {
+    are_right[n] = take_parity_of(edit stripes.chunk_up_to(n, batch), bits, noise)
+  })
+
+  not are_right.has(false)
 }
 
-// Whether every output is the XOR of its row's inputs. This is the plain version of a run.
-pub fn Memory.has_parity(self, bits: BitMatrix) -> Bool {
-  for stripe in 0..@stripes {
-    first = @first_input(stripe)
+// This works from the bits, and not from a program, so that it doesn't share a run's mistakes.
+simd fn take_parity_of(edit stripes: [u64], bits: BitMatrix, noise: Packet) -> Bool {
+  size = bits.columns + bits.rows.size
+  work = bits.rows.sum(columns => columns.size)
+  var wrong_bits = [u64(0); 8]
+  for first in 0..stripes.size by size * packet_words {
+    edit stripe = stripes[first..]
+    var ahead = Ahead.new(size, size, work)
     for output, columns in bits.rows {
-      var sum = zeros
+      var sum = packets.zeros()
       for column in columns {
-        for row in 0..rows {
-          for k in 0..8 { sum[row][k] ^= @packets[first + column][row][k] }
-        }
+        add(edit sum, stripe, column)
+        ahead.advance(stripe)
       }
 
-      if sum != @packets[first + @inputs + output] { return false }
+      add(edit sum, stripe, bits.columns + output)
+      packets.gather_ones(edit wrong_bits, sum)
+      store(edit stripe, bits.columns + output, noise)
     }
   }
 
-  true
+  wrong_bits == [u64(0); 8]
 }
 
-// A schedule as one flat list. Each step is its number of sources, its sources and its target, and
+// With a pass per XOR, each XOR reads two buffers and writes one, as a library that only XORs two
+// buffers would do it. With a pass per step, all of a step's sources are added up in registers.
+pub type Passes = per_xor | per_step
+
+// A schedule as one flat list. Each step is its number of sources, its target and its sources, and
 // a buffer is given by the index that its packet has for the first stripe.
-pub type Program { code: List<u32>, prefetches_per_step: Size }
+pub type Program { code: List<u32>, sources: Int, xors: Int }
 
 pub fn Memory.compile(self, plan: Schedule) -> Program {
   require plan.inputs == @inputs, plan.outputs == @outputs, plan.scratch <= @scratch
-  require plan.steps.size > 0
 
-  size = @stripe_size()
+  sources = plan.steps.sum(step => step.sources.size)
   var code = List<u32>()
+  code.reserve_exact(2 * plan.steps.size + sources)
   for step in plan.steps {
     code.push(u32(step.sources.size))
-    for buffer in step.sources + [step.target] {
-      code.push(u32(if buffer < size { @scratch + buffer } else { buffer - size }))
-    }
+    code.push(@packet_of(step.target))
+    for buffer in step.sources { code.push(@packet_of(buffer)) }
   }
 
-  Program { code, prefetches_per_step: size.ceil_div(plan.steps.size) }
+  Program { code, sources, xors: plan.xors() }
 }
 
-pub fn Memory.run(edit self, program: Program) {
-  (scratch, size) = (u32(@scratch), @stripe_size())
+fn Memory.packet_of(self, buffer: Size) -> u32 {
+  size = @stripe_size()
+  u32(if buffer < size { @scratch + buffer } else { buffer - size })
+}
+
+pub fn Memory.run(edit self, program: Program, passes: Passes) {
+  size = @stripe_size()
+  work = if passes is :per_xor { program.xors } else { program.sources }
   for stripe in 0..@stripes {
-    run_stripe(program, edit @packets, scratch, stripe * size, size)
+    place = Place { scratch: u32(@scratch), offset: stripe * size }
+    ahead = Ahead.new(@scratch + place.offset + size, size, work)
+    match passes {
+      :per_xor => run_by_xor(program.code, edit @words, place, ahead)
+      :per_step => run_by_step(program.code, edit @words, place, ahead)
+    }
   }
 }
 
-simd fn run_stripe(
-  program: Program,
-  edit packets: [Packet],
-  scratch: u32,
-  offset: Size,
-  size: Size,
-) {
-  code = program.code[..]
-  next_stripe = Int(scratch) + offset + size
-  var at: Size = 0, prefetched = 0
+simd fn run_by_step(code: [u32], edit words: [u64], place: Place, start: Ahead) {
+  var at: Size = 0, ahead = copy start
   while at < code.size {
-    end = at + 1 + code[at]
-    var sum = [[u64(0); 8]; rows]
-    for buffer in code[at + 1..end] {
-      source = packets[locate(buffer, scratch, offset)]
-      for row in 0..rows {
-        for k in 0..8 { sum[row][k] ^= source[row][k] }
-      }
+    (target, sources) = (code[at + 1], code[at + 2..at + 2 + code[at]])
+    var sum = packets.zeros()
+    for source in sources {
+      add(edit sum, words, place.locate(source))
+      ahead.advance(words)
     }
 
-    edit target = packets[locate(code[end], scratch, offset)]
-    for row in 0..rows {
-      for k in 0..8 { target[row][k] = sum[row][k] }
+    store(edit words, place.locate(target), sum)
+    at += 2 + sources.size
+  }
+}
+
+simd fn run_by_xor(code: [u32], edit words: [u64], place: Place, start: Ahead) {
+  var at: Size = 0, ahead = copy start
+  while at < code.size {
+    (target, sources) = (place.locate(code[at + 1]), code[at + 2..at + 2 + code[at]])
+    at += 2 + sources.size
+    if sources.size < 2 {
+      var copied = packets.zeros()
+      for source in sources { add(edit copied, words, place.locate(source)) }
+      store(edit words, target, copied)
+      continue
     }
 
-    at = end + 1
-
-    // The processor can't predict a schedule's order, so without this, data that isn't in a cache
-    // takes twice as long.
-    if prefetched < size {
-      for n in 0..program.prefetches_per_step { packets.prefetch(next_stripe + prefetched + n) }
-      prefetched += program.prefetches_per_step
+    var so_far = place.locate(sources[0])
+    for source in sources[1..] {
+      var sum = packets.zeros()
+      add(edit sum, words, so_far)
+      add(edit sum, words, place.locate(source))
+      store(edit words, target, sum)
+      so_far = target
+      ahead.advance(words)
     }
   }
 }
 
-inline fn locate(buffer: u32, scratch: u32, offset: Size) -> Int {
-  Int(buffer) + if buffer >= scratch { offset } else { 0 }
+// Where a stripe's buffers are. All but the scratch packets are `offset` further on than the first
+// stripe's.
+data Place { scratch: u32, offset: Size }
+
+inline fn Place.locate(self, packet: u32) -> Int {
+  Int(packet) + if packet >= @scratch { @offset } else { 0 }
 }

@@ -2,6 +2,25 @@ import ./optimizer { Search }
 import ./samples { Sample }
 import ./schedule
 
+fn Memory.word(self, stripe: Int, buffer: Int, at: Int) -> u64 {
+  @words[(@scratch + stripe * @stripe_size() + buffer) * packet_words + at]
+}
+
+// The plain version of a run, a word at a time.
+fn Memory.has_parity(self, bits: BitMatrix) -> Bool {
+  for stripe in 0..@stripes {
+    for output, columns in bits.rows {
+      for at in 0..packet_words {
+        var sum = u64(0)
+        for column in columns { sum ^= @word(stripe, column, at) }
+        if sum != @word(stripe, @inputs + output, at) { return false }
+      }
+    }
+  }
+
+  true
+}
+
 test "a run gives the plain version's parity, and leaves the data alone" (sample: Sample) {
   search = Search { scratch: 3, freedom: :off, tries: 1, seed: sample.seed }
   (bits, plan) = (sample.matrix().to_bits(), optimizer.optimize(sample.matrix(), search).plan)
@@ -9,15 +28,19 @@ test "a run gives the plain version's parity, and leaves the data alone" (sample
   before = Memory.random(plan, 2, edit rng)
   var memory = copy before
   for method in [plan, schedule.direct(bits)] {
-    memory.spoil_results(edit rng)
-    expect not memory.has_parity(bits)
-    memory.run(memory.compile(method))
-    expect memory.has_parity(bits)
+    for passes in Passes.all {
+      expect not memory.has_parity(bits)
+      memory.run(memory.compile(method), passes)
+      expect memory.has_parity(bits)
+      expect memory.take_parity(bits, edit rng)
+    }
   }
 
+  expect not memory.take_parity(bits, edit rng)
   for stripe in 0..2 {
-    first = memory.first_input(stripe)
-    expect memory.packets[first..first + plan.inputs] == before.packets[first..first + plan.inputs]
+    first = (plan.scratch + stripe * memory.stripe_size()) * packet_words
+    end = first + plan.inputs * packet_words
+    expect memory.words[first..end] == before.words[first..end]
   }
 }
 
@@ -25,8 +48,17 @@ test "one wrong bit at the very end is noticed" {
   bits = samples.cauchy(4, 3, 2).to_bits()
   plan = schedule.direct(bits)
   var rng = random.new(1)
-  var memory = Memory.random(plan, 3, edit rng)
-  memory.run(memory.compile(plan))
-  memory.packets[memory.packets.size - 1][rows - 1][7] ^= 1
-  expect not memory.has_parity(bits)
+
+  // The larger size takes more than one batch.
+  var memory = Memory.random(plan, each(3, batch_words / (20 * packet_words) + 3), edit rng)
+  memory.run(memory.compile(plan), :per_step)
+  var spoiled = copy memory
+  spoiled.words[spoiled.words.size - 1] ^= 1
+  expect memory.take_parity(bits, edit rng) and not spoiled.take_parity(bits, edit rng)
+}
+
+test "the data is random throughout" {
+  var rng = random.new(1)
+  memory = Memory.random(schedule.direct(samples.cauchy(4, 3, 2).to_bits()), 3, edit rng)
+  expect Set.of(memory.words).size == memory.words.size
 }

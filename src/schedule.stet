@@ -21,17 +21,3 @@ pub fn direct(bits: BitMatrix) -> Schedule {
 
   Schedule { inputs: bits.columns, outputs: bits.rows.size, scratch: 0, steps }
 }
-
-// The same XORs with at most one in a step, as a library that only XORs two buffers would do them.
-pub fn Schedule.in_pairs(self) -> Schedule {
-  var steps = List<Step>()
-  for step in @steps {
-    first = step.sources.first_items(2)
-    steps.push(Step { target: step.target, sources: first })
-    for source in step.sources[first.size..] {
-      steps.push(Step { target: step.target, sources: [step.target, source] })
-    }
-  }
-
-  Schedule { ..self, steps }
-}
