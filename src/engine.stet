@@ -4,7 +4,8 @@
 import parallel
 import random { Rng }
 import ./matrix { BitMatrix }
-import ./packets { Ahead, Packet, add, packet_words, store }
+import ./packets { Ahead, add, packet_words, store }
+import ./parity { Checker }
 import ./schedule { Schedule }
 
 pub const packet_bytes = 8 * packet_words
@@ -38,38 +39,15 @@ pub fn Memory.take_parity(edit self, bits: BitMatrix, edit rng: Rng) -> Bool {
   noise = packets.random_packet(edit rng)
   for index in 0..@scratch { store(edit @words, index, noise) }
 
+  checker = Checker.new(bits)
   batch = batch_words.round_up(@stripe_size() * packet_words)
   edit stripes = @words[@scratch * packet_words..]
   var are_right = List.filled(stripes.size.ceil_div(batch), false)
   parallel.each_index(are_right.size, n => {
-    are_right[n] = take_parity_of(edit stripes.chunk_up_to(n, batch), bits, noise)
+    are_right[n] = checker.take_parity(edit stripes.chunk_up_to(n, batch), noise)
   })
 
   not are_right.has(false)
-}
-
-// This works from the bits, and not from a program, so that it doesn't share a run's mistakes.
-simd fn take_parity_of(edit stripes: [u64], bits: BitMatrix, noise: Packet) -> Bool {
-  size = bits.columns + bits.rows.size
-  work = bits.rows.sum(columns => columns.size)
-  var wrong_bits = [u64(0); 8]
-  for first in 0..stripes.size by size * packet_words {
-    edit stripe = stripes[first..]
-    var ahead = Ahead.new(size, size, work)
-    for output, columns in bits.rows {
-      var sum = packets.zeros()
-      for column in columns {
-        add(edit sum, stripe, column)
-        ahead.advance(stripe)
-      }
-
-      add(edit sum, stripe, bits.columns + output)
-      packets.gather_ones(edit wrong_bits, sum)
-      store(edit stripe, bits.columns + output, noise)
-    }
-  }
-
-  wrong_bits == [u64(0); 8]
 }
 
 // With a pass per XOR, each XOR reads two buffers and writes one, as a library that only XORs two
