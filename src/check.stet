@@ -1,5 +1,6 @@
 // The symbolic check, which decides whether a schedule may be printed. Nothing that proposes a
 // schedule is proved, but this is: a schedule that passes is right for all data.
+import parallel
 import ./matrix { BitMatrix }
 import ./schedule { Schedule, Step }
 
@@ -58,11 +59,11 @@ pub fn passes(plan: Schedule, bits: BitMatrix) -> Bool {
   if plan.inputs != bits.columns or plan.outputs != bits.rows.size { return false }
   buffers = plan.buffers()
   if not plan.steps.all(step => step_is_safe(step, plan.inputs, buffers)) { return false }
-  for row, columns in bits.rows {
-    if not ends_as(plan.steps, buffers, plan.inputs + row, columns) { return false }
-  }
+  verdicts = parallel.filled_by(bits.rows.size, row => {
+    ends_as(plan.steps, buffers, plan.inputs + row, bits.rows[row])
+  })
 
-  true
+  not verdicts.has(false)
 }
 
 fn step_is_safe(step: Step, inputs: Size, buffers: Int) -> Bool {

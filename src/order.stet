@@ -33,7 +33,7 @@ pub fn arrange(take draft: Draft, limit: Size, edit rng: Rng) -> Arranged {
     while walk.best_reader(edit rng) is some(next) { walk.build(next) }
   }
 
-  (placed, last_values) = (take walk.placed, walk.temps.map(temp => temp.value))
+  (placed, last_values) = (take walk.placed, walk.temps[..starts.size].map(temp => temp.value))
   Arranged { draft, placed, last_values }
 }
 
@@ -82,10 +82,21 @@ type Walk {
 const not_placed: u32 = 0
 
 data Temp {
-  share: F64,  // How much of it one reader counts as freeing.
+  share: F64,             // How much of it one reader counts as freeing.
+  first_needs: [u32; 2],  // Hardly any has more, and here they're quicker to reach than in `needs`.
+  has_more_needs: Bool,
   has_readers: Bool,
-  value: u32 = not_placed,  // Its number in the new circuit, from when it was last worked out.
   is_alive: Bool = false,
+  value: u32 = not_placed,  // Its number in the new circuit, from when it was last worked out.
+}
+
+// This comes after the real temporaries, and stands in for a need that's missing.
+const no_need = Temp {
+  share: 0.0,
+  first_needs: [0, 0],
+  has_more_needs: false,
+  has_readers: false,
+  is_alive: true,
 }
 
 fn share_of(readers: Size) -> F64 { 1.0 / F64(max(readers, 1)) }
@@ -101,10 +112,20 @@ fn Walk.new(draft: Draft, limit: Size) -> Walk {
   }
 
   readers = needs.inverted(needs.count())
-  temps = List.filled_by(needs.count(), temp => {
-    Temp { share: share_of(readers.size_of(temp)), has_readers: readers.size_of(temp) > 0 }
-  })
+  missing = u32(needs.count())
+  var temps = List<Temp>()
+  temps.reserve_exact(needs.count() + 1)
+  for temp in 0..needs.count() {
+    own = needs.of(temp)
+    temps.push(Temp {
+      share: share_of(readers.size_of(temp)),
+      first_needs: [own.get(0) else missing, own.get(1) else missing],
+      has_more_needs: own.size > 2,
+      has_readers: readers.size_of(temp) > 0,
+    })
+  }
 
+  temps.push(no_need)
   Walk { draft, limit, temps, needs, readers }
 }
 
@@ -124,15 +145,24 @@ fn Walk.best_reader(self, edit rng: Rng) -> u32? {
 
 // Estimates how many more temporaries would be alive after building this one. Reading one that has
 // n readers left counts as freeing 1/n of it.
-fn Walk.growth(self, temp: u32) -> F64 {
-  var growth = F64(Int(@temps[temp].has_readers))
-  for need in @needs.of(temp) {
-    if not @temps[need].is_alive { growth += @growth(need) }
-    growth -= @temps[need].share
+inline fn Walk.growth(self, temp: u32) -> F64 {
+  entry = @temps[temp]
+  var growth = F64(Int(entry.has_readers))
+  for need in entry.first_needs { growth = @add_need(growth, need) }
+  if entry.has_more_needs {
+    for need in @needs.of(temp)[2..] { growth = @add_need(growth, need) }
   }
 
   growth
 }
+
+inline fn Walk.add_need(self, growth: F64, need: u32) -> F64 {
+  entry = @temps[need]
+  (if entry.is_alive { growth } else { growth + @growth_to_redo(need) }) - entry.share
+}
+
+// This ends the inlining.
+fn Walk.growth_to_redo(self, temp: u32) -> F64 { @growth(temp) }
 
 // Places a temporary that hasn't been placed, after any that it needs.
 fn Walk.build(edit self, temp: u32) {

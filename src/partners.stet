@@ -84,7 +84,8 @@ pub inline fn Finder.find(edit self, value: u32, rows: [u32], level: Int) -> Lea
       ..4 => @room.find_in_table<2>(table, query, edit @ties)
       ..8 => @room.find_in_table<3>(table, query, edit @ties)
       ..16 => @room.find_in_table<4>(table, query, edit @ties)
-      ..64 => @room.find_in_table<6>(table, query, edit @ties)
+      ..32 => @room.find_in_table<5>(table, query, edit @ties)
+      ..128 => @room.find_in_table<7>(table, query, edit @ties)
       ..512 => @room.find_in_table<9>(table, query, edit @ties)
       else => @room.find_in_table<most_planes>(table, query, edit @ties)
     }
