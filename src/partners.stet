@@ -80,6 +80,7 @@ pub inline fn Finder.find(edit self, value: u32, rows: [u32], level: Int) -> Lea
   query = Query { value, rows, level }
   match @terms {
     :sparse(lists) => find_in_lists(lists, query, edit @room.tallies, edit @room.seen, edit @ties)
+    :dense(table) if rows.size == 2 => find_in_two_rows(table, query, edit @ties)
     :dense(table) => match level {
       ..4 => @room.find_in_table<2>(table, query, edit @ties)
       ..8 => @room.find_in_table<3>(table, query, edit @ties)
@@ -120,6 +121,28 @@ fn find_in_lists(
     if most == query.level { ties.push(term) } else { passed += 1 }
   }
 
+  Leaders { most, passed }
+}
+
+// This is the commonest case, and needs no counts: every other term that's in both rows leads.
+simd fn find_in_two_rows(table: BitTable, query: Query, edit ties: List<u32>) -> Leaders {
+  blocks = (table.columns + block_bits - 1) / block_bits
+  (first, second) = (table.row(query.rows[0])[..blocks], table.row(query.rows[1])[..blocks])
+  (own_word, others) = (Int(query.value / 64), ~(u64(1) << (query.value % 64)))
+  for block in 0..blocks {
+    var both = no_bits
+    word = own_word - 8 * block
+    for k in 0..8 {
+      both[k] = first[block][k] & second[block][k] & if k == word { others } else { ~u64(0) }
+    }
+
+    list_terms(both, block, edit ties)
+  }
+
+  most = if ties.is_empty() { 1 } else { 2 }
+  if query.level == 2 { return Leaders { most, passed: 0 } }
+  passed = ties.size
+  ties.clear()
   Leaders { most, passed }
 }
 
