@@ -72,6 +72,20 @@ pub inline fn Lists.split(edit self, list: Int, is_moved: fn(u32) -> Bool) {
   @finish()
 }
 
+// Gives back the room that the lists no longer use.
+pub fn Lists.shrink_to_fit(edit self) {
+  @finished = 0
+  for edit span in @spans {
+    @items.copy_items(span.start, @finished, span.size)
+    span.start = @finished
+    @finished += span.size
+  }
+
+  @items.truncate(@finished)
+  @items.shrink_to_fit()
+  @spans.shrink_to_fit()
+}
+
 // For each number below `limit`, the lists that have it, in ascending order.
 pub fn Lists.inverted(self, limit: Size) -> Lists {
   var spans = List.filled(limit, Span { start: 0, size: 0 }), total: Size = 0

@@ -10,4 +10,6 @@ test "a list is split into the next one, and whole lists are removed" {
   lists.split(0, item => item % 2 == 0)
   lists.retain_lists(list => list != 1)
   expect lists.nested() == [[1, 3], [2, 4]]
+  lists.shrink_to_fit()
+  expect lists.nested() == [[1, 3], [2, 4]] and lists.items.size == 4
 }

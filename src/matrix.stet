@@ -79,6 +79,8 @@ pub fn Matrix.to_bits(self) -> BitMatrix {
         product = @field.times_x(product)
       }
     }
+
+    for edit columns in rows.chunk(i, width) { columns.shrink_to_fit() }
   }
 
   BitMatrix { columns: @columns * width, rows }

@@ -98,5 +98,6 @@ fn keep_better(edit best: Candidate?, take other: Candidate) {
     if known.xors == other.xors and known.tie_break() <= other.tie_break() { return }
   }
 
+  other.arranged.shrink_to_fit()
   best = other
 }

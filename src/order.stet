@@ -12,7 +12,7 @@ import ./pairs { Draft }
 // that the time for each doesn't grow with the matrix.
 const window = 64
 
-// A draft, with the temporaries that take the place of its own.
+// A draft without its temporaries, and those that take their place.
 pub type Arranged {
   draft: Draft,
   placed: Lists,
@@ -34,7 +34,7 @@ pub fn arrange(take draft: Draft, limit: Size, edit rng: Rng) -> Arranged {
   }
 
   (placed, last_values) = (take walk.placed, walk.temps[..starts.size].map(temp => temp.value))
-  Arranged { draft, placed, last_values }
+  Arranged { draft: Draft { ..draft, temps: Lists.new() }, placed, last_values }
 }
 
 // The XORs that its schedule will have. This is far quicker than making the schedule.
@@ -49,6 +49,11 @@ pub fn Arranged.xors(self) -> Int {
   }
 
   total
+}
+
+pub fn Arranged.shrink_to_fit(edit self) {
+  @draft.rows_with.shrink_to_fit()
+  @placed.shrink_to_fit()
 }
 
 pub fn Arranged.circuit(self) -> Circuit {
