@@ -42,7 +42,7 @@ test "the pairs are the plain version's" (sample: Sample) {
   expect_plain_pairs(sample.matrix().to_bits(), sample.seed)
 }
 
-// These take several blocks, lists from the start, lists from partway through, and every plane.
+// These take several blocks, and counts of every width.
 test "the pairs of wide, sparse and tall matrices are the plain version's" {
   (rows, columns, ones) =
     each((12, 1100, 300), (300, 1600, 3), (700, 500, 2), (1100, 6, 5), (200, 40, 20))
@@ -50,4 +50,17 @@ test "the pairs of wide, sparse and tall matrices are the plain version's" {
   all_columns = List.filled_by(columns, column => Size(column))
   picked = List.filled_by(rows, _ => rng.sample(all_columns, ones).sorted())
   expect_plain_pairs(BitMatrix { columns, rows: picked }, 1)
+}
+
+// Empty rows make lists the smaller form, as soon as the values fill a block.
+test "the pairs are the plain version's when the rows are kept as lists" (
+  sample: Sample,
+  is_from_start: Bool,
+) {
+  bits = sample.matrix().to_bits()
+  rows = bits.rows + List.filled(bits.rows.size * bits.columns, List<Size>())
+  expect_plain_pairs(
+    BitMatrix { columns: if is_from_start { 512 } else { 510 }, rows },
+    sample.seed,
+  )
 }
