@@ -9,6 +9,10 @@
 - **Few scratch buffers, or few steps?** The spec asks for few buffers, so a schedule leaves spare
   ones unused. Using all 16 would take fewer steps, and with a pass per step, the first example in
   README.md would run about a quarter faster.
+- **Does `--size` mean that much data in memory?** It's taken to, so a large size shows the speed
+  from memory, with one method running at a time. Those runs are most of the time and memory of a
+  command with `--size 1G`. Making the data a piece at a time, on every core, would need far less of
+  both, but would show the speed from a cache, with the cores competing.
 
 ## Rules that must always hold
 1. The schedule gives me exactly the parity of the printed matrix, whatever my data is, and whatever
@@ -29,5 +33,7 @@
   isn't checked.
 - The random data is rounded up to whole stripes of 384-byte packets. `--size` counts the data
   alone, and the parity takes memory on top of that. A speed is data bytes per second, in the
-  fastest of up to 25 runs.
+  fastest of up to 25 runs. The methods take turns, and a further round is only begun if it should
+  end within a second of the start, so large data gets one run each.
+- If the printed matrix is the given one, the direct method is timed once, and shown in both rows.
 - `--size` can be up to 1T, and `--tries` up to a billion.

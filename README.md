@@ -61,14 +61,15 @@ bit-matrix codes. `^=` adds to what a buffer holds, and `= 0` clears it. A copy 
 The direct method works out each parity packet by itself, from the data packets.
 
 ## The speeds
-Every method is timed in two ways, on one core. For the first example, on an AMD EPYC:
+Every method is timed in two ways, alone on one core, over all the data. The other cores only help
+to make the data and to check the parity. For the first example, on an Intel Xeon:
 
                         a pass per XOR   a pass per step
-      direct as given        4.72 GB/s        16.55 GB/s
-      direct as scaled       7.78 GB/s        24.27 GB/s
-      schedule              13.39 GB/s        16.94 GB/s
-      against given              2.83x             1.02x
-      against scaled             1.72x             0.70x
+      direct as given        4.99 GB/s         9.85 GB/s
+      direct as scaled       7.65 GB/s        14.60 GB/s
+      schedule              11.16 GB/s        11.48 GB/s
+      against given              2.23x             1.17x
+      against scaled             1.46x             0.79x
 
 With a pass per XOR, each XOR reads two buffers and writes one, as in most libraries, and the time
 follows the count. With a pass per step, a whole line is added up in registers, so the direct method
@@ -95,6 +96,20 @@ counting of XORs, that the printed matrix is the given one times the printed fac
 printed text. A separate model reads that text for generated matrices, and follows it an XOR at a
 time. Schedules are short, but not always the shortest.
 
-On four cores, 128 data and 128 parity shards over GF(2^8) take about 10 seconds. The search grows
-with the square of a row's length, and 1,000 data and 4 parity shards over GF(2^16) take about a
-minute.
+The search is tuned, and the tests keep plain versions of its scaling, reuse, pairs and ordering. On
+generated matrices and real codes, those have to give the very same schedules.
+
+## How long it takes
+On four cores, with `test/load.py`:
+
+| Matrix | Options | Search | In all | Memory |
+|-|-|-|-|-|
+| 10 + 4 | `--tries 5000 --size 1G` | 0.5 s | 2.5 s | 1.4 GB |
+| 20 + 8 | `--tries 1000 --size 1G` | 0.6 s | 3.7 s | 1.4 GB |
+| Rebuilding 8 of those | `--scale off --scratch 4 --tries 1000 --size 1G` | 0.6 s | 2.9 s | 1.4 GB |
+| 64 + 64 | `--size 64M` | 0.3 s | 2.2 s | 145 MB |
+| 200 + 20 | `--bits 16 --size 64M` | 1.8 s | 3.0 s | 105 MB |
+
+The rest of the time is the runs and their checks, and most of the memory is their data and parity.
+The search grows with the square of a row's length. 128 data and 128 parity shards over GF(2^8)
+take about 2.5 seconds, and 1,000 and 4 over GF(2^16) about 3.5.
