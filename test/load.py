@@ -60,7 +60,8 @@ for name, matrix, options, expected in LOAD:
         given.writelines(" ".join(map(str, row)) + "\n" for row in matrix)
         given.seek(0)
         started = time.monotonic()
-        child = subprocess.Popen([os.environ["PROGRAM"], *options.split()], stdin=given, stdout=output)
+        command = [os.environ["PROGRAM"], *options.split()]
+        child = subprocess.Popen(command, stdin=given, stdout=output)
         _, status, usage = os.wait4(child.pid, 0)
         print(f"{name:8}{time.monotonic() - started:6.2f} s{usage.ru_maxrss >> 10:6} MB")
         output.seek(0)
