@@ -3,9 +3,9 @@ import ./field { Width }
 import ./matrix { Matrix }
 import ./samples
 
-test "the packed bits are the matrix's" (width: Width, length: u8, seed: u32) {
-  (field, columns) = (Field.standard(width), 1 + length % 40)
+test "the packed bits are the matrix's" (width: Width, is_standard: Bool, length: u8, seed: u32) {
   var rng = random.new(seed)
+  (field, columns) = (samples.any_field(width, is_standard, edit rng), 1 + length % 40)
   rows = List.filled_by(2, _ => List.filled_by(columns, _ => u32(rng.below(field.order()))))
   expect expand(field, rows.flatten(), columns).lists().nested()
     == Matrix { field, columns, rows }.to_bits().rows

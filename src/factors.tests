@@ -1,6 +1,7 @@
 import random
 import ./field { Width }
 import ./plain_scaling
+import ./samples
 
 fn expect_plain_choice(field: Field, line: [u32]) {
   var factor: Factor = 1
@@ -9,9 +10,14 @@ fn expect_plain_choice(field: Field, line: [u32]) {
   expect Chooser.new(field).best_factor(line) == (factor, ones)
 }
 
-test "counting side by side matches counting each product" (width: Width, length: u8, seed: u32) {
-  field = Field.standard(width)
+test "counting side by side matches counting each product" (
+  width: Width,
+  is_standard: Bool,
+  length: u8,
+  seed: u32,
+) {
   var rng = random.new(seed)
+  field = samples.any_field(width, is_standard, edit rng)
   expect_plain_choice(field, List.filled_by(1 + length % 20, _ => u32(rng.below(field.order()))))
 }
 

@@ -1,3 +1,6 @@
+import random
+import ./samples
+
 // Multiplies the two polynomials in full, and only then divides.
 fn long_multiply(field: Field, a: u32, b: u32) -> u32 {
   var product = u64(0)
@@ -15,8 +18,9 @@ test "the products and the inverse that the AES standard gives" {
   expect aes.inverse(0x53) == 0xca
 }
 
-test "multiplying matches long multiplication" (width: Width, x: u32, y: u32) {
-  field = Field.standard(width)
+test "multiplying matches long multiplication" (width: Width, is_standard: Bool, x: u32, y: u32) {
+  var rng = random.new(x)
+  field = samples.any_field(width, is_standard, edit rng)
   (a, b) = (x >> (32 - width), u32(Int(y) % field.order()))
   expect field.multiply(a, b) == long_multiply(field, a, b)
   if b != 0 { expect field.multiply(b, field.inverse(b)) == 1 }

@@ -1,7 +1,7 @@
 // These tests run the real main on a simulated machine.
 import server/scenarios { CommandResult, run_command, start_command }
 import ./reader
-import ./samples { Sample }
+import ./samples { LargeSample, Sample }
 
 type FewBuffers = Int where 0 <= it <= 4
 
@@ -22,21 +22,23 @@ test "the matrix can come from a file or from standard input" with scenarios {
   })
 }
 
-test "what's printed keeps the rules" (sample: Sample, scratch: FewBuffers, scale: Freedom)
-    with scenarios {
-  matrix = sample.matrix()
-  (width, polynomial) = (sample.width, Int(matrix.field.polynomial))
+fn expect_rules(matrix: Matrix, scratch: Size, scale: Freedom, seed: u32) {
+  (width, polynomial) = (matrix.field.width, Int(matrix.field.polynomial))
   given = matrix.rows.map(row => row.map(element => Int(element)))
   input = given.map(row => row.map(element => "{element}").join(" ")).join("\n")
   with_tool(() => {
-    ran = run_command("-w {width} -s {scratch} --scale {scale.name} -t 1 --size 0", input: input)
+    options = "-w {width} -p {polynomial} -s {scratch} --scale {scale.name} --seed {seed}"
+    ran = run_command("{options} -t 1 --size 0", input: input)
     expect ran.exit_code == 0
 
     printed = reader.section(ran.stdout, "Matrix").map(line => reader.numbers(line))
     factors = reader.section(ran.stdout, "Scaling").map(line => reader.numbers(line))
     expect printed == reader.scaled(given, factors[0], factors[1], polynomial)
-    expect factors.all(line => not line.has(0))
-    if scale is :off { expect printed == given }
+    expect factors.all(line => line.all(factor => 0 < factor < 1 << width))
+    if scale is not :both { expect factors[1].all(factor => factor == 1) }
+    if scale is :off {
+      expect factors[0].all(factor => factor == 1) and printed == given
+    }
 
     used = reader.follow(ran.stdout, width, polynomial)
     direct = [given, printed].map(rows => reader.direct_cost(rows, width, polynomial))
@@ -44,6 +46,19 @@ test "what's printed keeps the rules" (sample: Sample, scratch: FewBuffers, scal
     expect reader.section(ran.stdout, "Cost").flat_map(line => reader.numbers(line))
       == [direct[0], direct[1], used.xors, used.scratch, scratch]
   })
+}
+
+test "what's printed keeps the rules" (sample: Sample, scratch: FewBuffers, scale: Freedom)
+    with scenarios {
+  expect_rules(sample.matrix(), scratch, scale, sample.seed)
+}
+
+test "what's printed for a large matrix keeps the rules" (
+  sample: LargeSample,
+  scratch: u8,
+  scale: Freedom,
+) with scenarios {
+  expect_rules(sample.matrix(), scratch, scale, sample.seed)
 }
 
 test "the speeds follow the schedule, unless there's no data to run on" with scenarios {

@@ -3,7 +3,7 @@ import ./plain_order
 import ./plain_pairs
 import ./plain_reuse
 import ./plain_scaling
-import ./samples { Sample }
+import ./samples { LargeSample, Sample }
 
 fn shortest(given: Matrix, freedom: Freedom, scratch: Size) -> Schedule {
   optimize(given, Search { scratch, freedom, tries: 3, seed: 0 }).plan
@@ -53,6 +53,15 @@ fn plain_search(given: Matrix, search: Search) -> Solution {
 test "the solution is the plain search's" (sample: Sample, scratch: u8, freedom: Freedom) {
   search = Search { scratch: scratch % 6, freedom, tries: 2, seed: sample.seed }
   expect optimize(sample.matrix(), search) == plain_search(sample.matrix(), search)
+}
+
+test "the solution for a large matrix is the plain search's" (
+  sample: LargeSample,
+  scratch: u8,
+  freedom: Freedom,
+) {
+  (given, search) = (sample.matrix(), Search { scratch, freedom, tries: 1, seed: sample.seed })
+  expect optimize(given, search) == plain_search(given, search)
 }
 
 test "the solution for a real code is the plain search's" {
