@@ -39,6 +39,8 @@ expect_within 95 0 --tries 1 --scale off many-shards
 random_matrix 8 16 4294967296 > wide-elements
 expect_within 35 64 --bits 32 wide-elements
 
-# The tries run on several cores, and that mustn't affect the result.
-"$PROGRAM" --size 0 "$examples/cauchy-10-4.txt" > first
-"$PROGRAM" --size 0 "$examples/cauchy-10-4.txt" | cmp - first
+# The tries run on several cores, and their number mustn't affect the result.
+STET_CORES=1 "$PROGRAM" --size 0 "$examples/cauchy-10-4.txt" > first
+for cores in 2 3 4; do
+  STET_CORES=$cores "$PROGRAM" --size 0 "$examples/cauchy-10-4.txt" | cmp - first
+done
