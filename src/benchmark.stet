@@ -26,8 +26,36 @@ type Method {
   fastest: Times = Times { by_xor: Int.max_value(), by_step: Int.max_value() },
 }
 
+type WrongParity {}
+
 // The data is rounded up to whole stripes.
 pub fn measure(given: Matrix, found: Solution, bytes: DataSize, seed: u64) -> Speeds {
+  measure_with(given, found, bytes, seed, timed_run) catch _ {
+    panic("a run on random data gave the wrong parity")
+  }
+}
+
+// Returns how many nanoseconds the run took.
+fn timed_run(edit memory: Memory, program: Program, passes: Passes) -> Int {
+  // The clock is read just before the one run, and just after it.
+  claim Memory.run.calls.size == 1 and FineClock.nanos.calls.size == 2
+  claim before Memory.run(_, ran, how) {
+    ran == program and how == passes and FineClock.nanos.calls.size == 1
+  }
+
+  before = FineClock.nanos()
+  memory.run(program, passes)
+  FineClock.nanos() - before
+}
+
+// Real times can't tell a test which run they're of, so it passes its own `timed`.
+fn measure_with(
+  given: Matrix,
+  found: Solution,
+  bytes: DataSize,
+  seed: u64,
+  timed: fn(edit Memory, Program, Passes) -> Int,
+) -> Speeds {
   stripe_bytes = found.plan.inputs * engine.packet_bytes
   stripes = bytes.ceil_div(stripe_bytes)
   var rng = random.new(seed)
@@ -42,7 +70,7 @@ pub fn measure(given: Matrix, found: Solution, bytes: DataSize, seed: u64) -> Sp
 
   methods.push(Method { program: memory.compile(schedule.direct(scaled_bits)), bits: scaled_bits })
   methods.push(Method { program: memory.compile(found.plan), bits: scaled_bits })
-  race(edit methods, edit memory, edit rng)
+  race(edit methods, edit memory, edit rng, timed)
   [.., scaled, planned] = methods else panic("there are at least two methods")
   Speeds {
     bytes: stripes * stripe_bytes,
@@ -54,17 +82,18 @@ pub fn measure(given: Matrix, found: Solution, bytes: DataSize, seed: u64) -> Sp
 
 // They take turns, so that a busy moment on the machine doesn't fall on just one. All the parity
 // of each one's first run is checked, and nothing else is running while one is timed.
-fn race(edit methods: [Method], edit memory: Memory, edit rng: Rng) {
+fn race(
+  edit methods: [Method],
+  edit memory: Memory,
+  edit rng: Rng,
+  timed: fn(edit Memory, Program, Passes) -> Int,
+) {
   started = Clock.monotonic()
   for round in 1..=most_rounds {
     for edit method in methods {
       for passes in Passes.all {
-        before = FineClock.nanos()
-        memory.run(method.program, passes)
-        method.fastest.record(passes, FineClock.nanos() - before)
-        if round == 1 and not memory.take_parity(method.bits, edit rng) {
-          panic("a run on random data gave the wrong parity")
-        }
+        method.fastest.record(passes, timed(edit memory, method.program, passes))
+        if round == 1 and not memory.take_parity(method.bits, edit rng) { fail WrongParity {} }
       }
     }
 

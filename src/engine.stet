@@ -56,7 +56,7 @@ pub type Passes = per_xor | per_step
 
 // A schedule as one flat list. Each step is its number of sources, its target and its sources, and
 // a buffer is given by the index that its packet has for the first stripe.
-pub type Program { code: List<u32>, sources: Int, xors: Int }
+pub type Program { code: List<u32>, pub readonly sources: Int, pub readonly xors: Int }
 
 pub fn Memory.compile(self, plan: Schedule) -> Program {
   require plan.inputs == @inputs, plan.outputs == @outputs, plan.scratch <= @scratch
@@ -79,6 +79,9 @@ fn Memory.packet_of(self, buffer: Size) -> u32 {
 }
 
 pub fn Memory.run(edit self, program: Program, passes: Passes) {
+  // Both ways give the same parity, so no check of it would notice if they were swapped.
+  claim if passes is :per_xor { run_by_step never called } else { run_by_xor never called }
+
   size = @stripe_size()
   work = if passes is :per_xor { program.xors } else { program.sources }
   for stripe in 0..@stripes {
