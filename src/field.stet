@@ -1,9 +1,11 @@
 // Arithmetic in GF(2^w). An element is a polynomial over GF(2), and its bit i is the coefficient of
 // x^i. So adding is XOR, and multiplying is done modulo the field's polynomial.
+part proofs/field_laws
 
 pub type Width = Int where 1 <= it <= 32
 
 pub type Field { pub readonly width: Width, pub readonly polynomial: u64 }
+  where polynomial >> width == 1
 
 pub table BadPolynomial | message: LogLine {
   wrong_degree          | "its degree has to be the number of bits in an element"
@@ -48,30 +50,59 @@ fn remainder(dividend: u64, divisor: u64) -> u64 {
 // The number of elements, which are the numbers below it.
 pub fn Field.order(self) -> Int { 1 << @width }
 
+pub spec fn is_element(field: Field, number: u32) -> Bool { u64(number) >> field.width == 0 }
+
+// The element times x: shift it, and take the polynomial away if that made it too long.
+pub spec fn doubled(field: Field, element: u32) -> u32 {
+  claim if is_element(field, element) { is_element(field, result) }
+
+  shifted = u64(element) << 1
+  u32.wrap(if has_bit(shifted, field.width) { shifted ^ field.polynomial } else { shifted })
+}
+
+// What the claims mean by a times b. It's Horner's rule, which isn't how the code multiplies.
+pub spec fn product(field: Field, a: u32, b: u32) -> u32 {
+  decreases b
+  claim if is_element(field, a) { is_element(field, result) }
+
+  if b == 0 { return 0 }
+  doubled(field, product(field, a, b >> 1)) ^ if b & 1 == 1 { a } else { 0 }
+}
+
 pub fn Field.times_x(self, element: u32) -> u32 {
+  claim if is_element(self, element) { result == doubled(self, element) }
+
   shifted = u64(element) << 1
   u32(shifted ^ (@polynomial * (shifted >> @width)))
 }
 
 pub fn Field.multiply(self, a: u32, b: u32) -> u32 {
-  var product = u32(0), shifted = a
+  claim if is_element(self, a) and is_element(self, b) { result == product(self, a, b) }
+
+  var sum = u32(0), shifted = a
   for bit in 0..@width {
-    product ^= shifted * ((b >> bit) & 1)
+    invariant if is_element(self, a) {
+      is_element(self, shifted)
+        and sum ^ product(self, shifted, bits_from(b, bit)) == product(self, a, b)
+    }
+
+    proof lowest_bit_splits(self, shifted, b, bit)
+    sum ^= shifted * ((b >> bit) & 1)
     shifted = @times_x(shifted)
   }
 
-  product
+  sum
 }
 
 // The inverse is the power 2^w - 2, which is the product of the powers 2, 4, … 2^(w - 1).
 pub fn Field.inverse(self, element: u32) -> u32 {
   require element != 0
 
-  var product = u32(1), square = element
+  var power = u32(1), square = element
   for _ in 1..@width {
     square = @multiply(square, square)
-    product = @multiply(product, square)
+    power = @multiply(power, square)
   }
 
-  product
+  power
 }

@@ -3,12 +3,12 @@ import ./samples
 
 // Multiplies the two polynomials in full, and only then divides.
 fn long_multiply(field: Field, a: u32, b: u32) -> u32 {
-  var product = u64(0)
+  var full = u64(0)
   for bit in 0..32 {
-    if (b >> bit) & 1 == 1 { product ^= u64(a) << bit }
+    if (b >> bit) & 1 == 1 { full ^= u64(a) << bit }
   }
 
-  u32(remainder(product, field.polynomial))
+  u32(remainder(full, field.polynomial))
 }
 
 test "the products and the inverse that the AES standard gives" {
