@@ -10,7 +10,7 @@ pub spec fn bit_of(memory: [Bool], buffer: Int) -> Bool {
   0 <= buffer < memory.size and memory[buffer]
 }
 
-pub spec fn xor_of(buffers: [Size], memory: [Bool]) -> Bool {
+pub spec fn xor_of(buffers: [Int], memory: [Bool]) -> Bool {
   last = buffers.last() else return false
   xor_of(buffers[..buffers.size - 1], memory) != bit_of(memory, last)
 }

@@ -1,8 +1,12 @@
 // An erasure code's matrix, which has a row for each parity shard and a column for each data shard.
-import ./field { Field }
+import ./encoding { entry_sources, sources }
+import ./field { Field, doubling_commutes, is_element, one_is_neutral, product }
 
 pub data Matrix { field: Field, columns: Size, rows: List<List<u32>> }
-  where columns > 0 and rows.size > 0 and rows.all(row => row.size == columns)
+  where columns > 0
+    and rows.size > 0
+    and rows.all(row => row.size == columns)
+    and rows.all(row => row.all(entry => u64(entry) >> field.width == 0))
 
 pub type BadMatrix =
   | empty
@@ -66,24 +70,75 @@ pub data BitMatrix { columns: Size, rows: List<List<Size>> }
 // Replaces each element e with a square of w by w bits, whose column c holds the bits of e * x^c.
 // Multiplying that square by an element's bits is the same as multiplying the element by e.
 pub fn Matrix.to_bits(self) -> BitMatrix {
-  width = @field.width
-  var rows = List.filled(@rows.size * width, List<Size>())
-  for i, row in @rows {
-    for j, element in row {
-      var product = element
-      for c in 0..width {
-        for r in 0..width {
-          if (product >> r) & 1 == 1 { rows[i * width + r].push(j * width + c) }
-        }
+  claim encoding.is_expansion(result, self)
+  claim result.direct_xors() == encoding.direct_cost(@field, @rows)
 
-        product = @field.times_x(product)
-      }
+  width = @field.width
+  var rows = List<List<Size>>()
+  rows.reserve_exact(@rows.size * width)
+  for i, row in @rows {
+    invariant rows.size == i * width
+    invariant every done in 0..i {
+      every r in 0..width { rows[done * width + r] == sources(@field, @rows[done], r) }
     }
 
-    for edit columns in rows.chunk(i, width) { columns.shrink_to_fit() }
+    invariant rows.sum(columns => max(columns.size - 1, 0))
+      == encoding.direct_cost(@field, @rows[..i])
+
+    rows.append(expand_row(@field, row))
   }
 
   BitMatrix { columns: @columns * width, rows }
+}
+
+fn expand_row(field: Field, row: [u32]) -> List<List<Size>> {
+  proved require every entry in row { is_element(field, entry) }
+  claim result.size == field.width
+  claim every r in 0..field.width { result[r] == sources(field, row, r) }
+  claim result.sum(columns => max(columns.size - 1, 0)) == encoding.row_cost(field, row)
+
+  var rows = List.filled(field.width, List<Size>())
+  for j, entry in row {
+    invariant rows.size == field.width
+    invariant every r in 0..field.width { rows[r] == sources(field, row[..j], r) }
+
+    add_square(edit rows, field, entry, j * field.width)
+  }
+
+  for edit columns in rows { columns.shrink_to_fit() }
+  rows
+}
+
+// Adds an entry's ones to the end of each row, from this column on.
+inline fn add_square(edit rows: [List<Size>], field: Field, entry: u32, first: Size) {
+  require rows.size == field.width
+  proved require is_element(field, entry)
+  claim every r in 0..field.width {
+    rows[r] == (old rows)[r] + entry_sources(field, entry, r, first, field.width)
+  }
+
+  var column = entry
+  proof one_is_neutral(field, entry)
+  for c in 0..field.width {
+    invariant is_element(field, column)
+    invariant if c < field.width { column == product(field, u32(1) << c, entry) }
+    invariant every r in 0..field.width {
+      rows[r] == (old rows)[r] + entry_sources(field, entry, r, first, c)
+    }
+
+    for r in 0..field.width {
+      invariant every other in 0..field.width {
+        rows[other]
+          == (old rows)[other]
+            + entry_sources(field, entry, other, first, if other < r { c + 1 } else { c })
+      }
+
+      if (column >> r) & 1 == 1 { rows[r].push(first + c) }
+    }
+
+    proof doubling_commutes(field, u32(1) << c, entry)
+    column = field.times_x(column)
+  }
 }
 
 // What the direct method costs. It works out each row by itself, and a copy isn't an XOR.

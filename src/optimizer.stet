@@ -8,6 +8,7 @@ import ./matrix { Matrix }
 import ./order { Arranged }
 import ./pairs
 import ./reuse { Percent }
+import ./rules
 import ./scaling { Freedom, Scaler, Scaling }
 import ./schedule { Schedule }
 
@@ -28,10 +29,10 @@ pub fn default_tries(given: Matrix) -> Tries {
 }
 
 pub fn optimize(given: Matrix, search: Search) -> Solution {
-  claim check.is_right(result.plan, result.matrix.to_bits())
-  claim result.plan.xors() <= result.matrix.to_bits().direct_xors()
-  claim result.plan.xors() <= given.to_bits().direct_xors()
-  claim result.plan.scratch <= search.scratch
+  claim rules.gives_parity(result.plan, result.matrix)
+  claim rules.costs_at_most_direct(result.plan, result.matrix)
+  claim rules.costs_at_most_direct(result.plan, given)
+  claim rules.keeps_to_buffers(result.plan, search.scratch)
 
   best = best_of_all(given, search)
   (plan, bits) = (best.plan, best.matrix.to_bits())
@@ -41,6 +42,7 @@ pub fn optimize(given: Matrix, search: Search) -> Solution {
     panic("the schedule is longer than the direct method")
   }
 
+  proof rules.right_bits_give_parity(plan, bits, best.matrix)
   best
 }
 

@@ -1,0 +1,23 @@
+part of rules
+
+pub proof fn right_bits_give_parity(plan: Schedule, bits: BitMatrix, matrix: Matrix) {
+  require is_expansion(bits, matrix), is_right(plan, bits)
+  claim gives_parity(plan, matrix)
+
+  (field, width) = (matrix.field, matrix.field.width)
+  prove every start: List<Bool>, shards: List<u32> {
+    every i in 0..matrix.rows.size {
+      every packet in 0..width {
+        if start.size == plan.inputs + plan.outputs + plan.scratch
+            and shards.size == matrix.columns
+            and holds(start, field, shards) {
+          bit_of(after(plan.steps, start), plan.inputs + i * width + packet)
+            == has_bit32(parity(field, matrix.rows[i], shards), packet)
+        }
+      }
+    }
+  } by {
+    encoding.sources_give_parity(field, matrix.rows[i], packet, start, shards)
+    prove 0 <= i * width + packet < bits.rows.size
+  }
+}
