@@ -33,17 +33,25 @@ pub fn optimize(given: Matrix, search: Search) -> Solution {
   claim rules.costs_at_most_direct(result.plan, result.matrix)
   claim rules.costs_at_most_direct(result.plan, given)
   claim rules.keeps_to_buffers(result.plan, search.scratch)
+  claim rules.is_scaled(result.matrix, given, result.scaling)
+  claim rules.is_within(result.scaling, search.freedom)
 
-  best = best_of_all(given, search)
-  (plan, bits) = (best.plan, best.matrix.to_bits())
+  // Parity that's already stored stays valid.
+  claim if search.freedom is :off { result.matrix == given }
+
+  (scaling, plan) = best_of_all(given, search)
+  if not scaling.is_allowed(given, search.freedom) { panic("the scaling isn't an allowed one") }
+  matrix = scaling.apply(given)
+  bits = matrix.to_bits()
   if not check.passes(plan, bits) { panic("the schedule doesn't compute the matrix") }
   if plan.scratch > search.scratch { panic("the schedule has too many scratch buffers") }
   if plan.xors() > min(bits.direct_xors(), given.to_bits().direct_xors()) {
     panic("the schedule is longer than the direct method")
   }
 
-  proof rules.right_bits_give_parity(plan, bits, best.matrix)
-  best
+  proof rules.right_bits_give_parity(plan, bits, matrix)
+  proof rules.ones_change_nothing(matrix, given, scaling)
+  Solution { scaling, matrix, plan }
 }
 
 // Making a schedule takes as long as finding its circuit, so that's put off until it's needed.
@@ -58,7 +66,7 @@ fn Candidate.tie_break(edit self) -> (Size, Size) {
 
 // Each try has its own generator, and the earliest wins a tie, so the number of cores doesn't
 // affect the result.
-fn best_of_all(given: Matrix, search: Search) -> Solution {
+fn best_of_all(given: Matrix, search: Search) -> (Scaling, Schedule) {
   nothing: Candidate? = none
   scaler = Scaler.new(given, search.freedom)
   var found = parallel.fold(
@@ -72,7 +80,7 @@ fn best_of_all(given: Matrix, search: Search) -> Solution {
   ) else panic("there's always a try")
 
   plan = take found.plan else buffers.assign(found.arranged.circuit())
-  Solution { scaling: found.scaling, matrix: found.scaling.apply(given), plan }
+  (found.scaling, plan)
 }
 
 // Try 0 is an extra one that leaves the matrix as it is, so that scaling can't make things worse.

@@ -3,6 +3,7 @@
 import random { Rng }
 import ./factors { Chooser, Factor }
 import ./matrix { Matrix }
+import ./rules
 
 pub type Freedom = both | rows | off
 
@@ -12,7 +13,20 @@ pub fn Scaling.identity(given: Matrix) -> Scaling {
   Scaling { rows: List.filled(given.rows.size, 1), columns: List.filled(given.columns, 1) }
 }
 
+// The search isn't proved, so this decides whether its factors may be used.
+pub fn Scaling.is_allowed(self, given: Matrix, freedom: Freedom) -> Bool {
+  claim result == (rules.fits(self, given) and rules.is_within(self, freedom))
+
+  order = given.field.order()
+  @rows.size == given.rows.size
+    and @columns.size == given.columns
+    and @rows.all(factor => if freedom is :off { factor == 1 } else { factor < order })
+    and @columns.all(factor => if freedom is :both { factor < order } else { factor == 1 })
+}
+
 pub fn Scaling.apply(self, given: Matrix) -> Matrix {
+  claim if rules.fits(self, given) { rules.is_scaled(result, given, self) }
+
   rows = List.filled_by(given.rows.size, i => {
     List.filled_by(given.columns, j => @entry(given, i, j))
   })

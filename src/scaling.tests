@@ -60,3 +60,18 @@ test "the same losses of one shard or two can be repaired" (sample: Sample) {
     }
   }
 }
+
+fn is_allowed(rows: [Factor], columns: [Factor], freedom: Freedom) -> Bool {
+  Scaling { rows, columns }.is_allowed(samples.cauchy(3, 2, 1), freedom)
+}
+
+test is_allowed {
+  [7], [1, 7], :both => true
+  [8], [1, 1], :both => false
+  [1], [1, 8], :both => false
+  [1], [1], :both    => false
+  [7], [1, 1], :rows => true
+  [1], [1, 2], :rows => false
+  [1], [1, 1], :off  => true
+  [2], [1, 1], :off  => false
+}

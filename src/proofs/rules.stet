@@ -21,3 +21,16 @@ pub proof fn right_bits_give_parity(plan: Schedule, bits: BitMatrix, matrix: Mat
     prove 0 <= i * width + packet < bits.rows.size
   }
 }
+
+pub proof fn ones_change_nothing(printed: Matrix, given: Matrix, scaling: Scaling) {
+  require is_scaled(printed, given, scaling)
+  claim if is_within(scaling, :off) { printed == given }
+
+  if is_within(scaling, :off) {
+    prove every i in 0..given.rows.size { printed.rows[i] == given.rows[i] } by {
+      prove every j in 0..given.columns { printed.rows[i][j] == given.rows[i][j] } by {
+        one_is_neutral(given.field, given.rows[i][j])
+      }
+    }
+  }
+}
