@@ -97,9 +97,12 @@ pub fn Field.multiply(self, a: u32, b: u32) -> u32 {
 // The inverse is the power 2^w - 2, which is the product of the powers 2, 4, … 2^(w - 1).
 pub fn Field.inverse(self, element: u32) -> u32 {
   require element != 0
+  claim if is_element(self, element) { is_element(self, result) }
 
   var power = u32(1), square = element
   for _ in 1..@width {
+    invariant if is_element(self, element) { is_element(self, power) and is_element(self, square) }
+
     square = @multiply(square, square)
     power = @multiply(power, square)
   }

@@ -4,6 +4,7 @@ import random { Rng }
 import ./bit_table
 import ./buffers
 import ./check
+import ./losses
 import ./matrix { Matrix }
 import ./order { Arranged }
 import ./pairs
@@ -36,11 +37,13 @@ pub fn optimize(given: Matrix, search: Search) -> Solution {
   claim rules.is_scaled(result.matrix, given, result.scaling)
   claim rules.is_within(result.scaling, search.freedom)
 
-  // Parity that's already stored stays valid.
+  // The code is as safe as the given one, and with no scaling, stored parity stays valid.
+  claim losses.repairs_the_same(result.matrix, given)
   claim if search.freedom is :off { result.matrix == given }
 
   (scaling, plan) = best_of_all(given, search)
   if not scaling.is_allowed(given, search.freedom) { panic("the scaling isn't an allowed one") }
+  undo = scaling.inverse(given.field) else panic("a factor has no inverse")
   matrix = scaling.apply(given)
   bits = matrix.to_bits()
   if not check.passes(plan, bits) { panic("the schedule doesn't compute the matrix") }
@@ -51,6 +54,7 @@ pub fn optimize(given: Matrix, search: Search) -> Solution {
 
   proof rules.right_bits_give_parity(plan, bits, matrix)
   proof rules.ones_change_nothing(matrix, given, scaling)
+  proof losses.scaling_keeps_repairs(matrix, given, scaling, undo)
   Solution { scaling, matrix, plan }
 }
 

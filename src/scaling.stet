@@ -2,6 +2,8 @@
 // nonzero element keeps the rank of every submatrix, so the code repairs the same losses.
 import random { Rng }
 import ./factors { Chooser, Factor }
+import ./field { Field, is_element }
+import ./losses
 import ./matrix { Matrix }
 import ./rules
 
@@ -22,6 +24,34 @@ pub fn Scaling.is_allowed(self, given: Matrix, freedom: Freedom) -> Bool {
     and @columns.size == given.columns
     and @rows.all(factor => if freedom is :off { factor == 1 } else { factor < order })
     and @columns.all(factor => if freedom is :both { factor < order } else { factor == 1 })
+}
+
+// Returns the scaling that undoes this one. Every factor has an inverse if the polynomial is
+// irreducible, but that isn't proved, so each is tried.
+pub fn Scaling.inverse(self, field: Field) -> Scaling? {
+  proved require every factor in @rows + @columns { is_element(field, factor) }
+  claim if result is some(undo) {
+    losses.are_inverses(field, @rows, undo.rows)
+      and losses.are_inverses(field, @columns, undo.columns)
+  }
+
+  Scaling { rows: try inverses(field, @rows), columns: try inverses(field, @columns) }
+}
+
+fn inverses(field: Field, factors: [Factor]) -> List<Factor>? {
+  proved require every factor in factors { is_element(field, factor) }
+  claim if result is some(found) { losses.are_inverses(field, factors, found) }
+
+  var found = List<Factor>()
+  for at, factor in factors {
+    invariant losses.are_inverses(field, factors[..at], found)
+
+    inverse = field.inverse(factor)
+    if field.multiply(factor, inverse) != 1 { return none }
+    found.push(inverse)
+  }
+
+  found
 }
 
 pub fn Scaling.apply(self, given: Matrix) -> Matrix {

@@ -2,6 +2,11 @@
 // them.
 part of field
 
+pub proof fn sum_is_element(field: Field, a: u32, b: u32) {
+  require is_element(field, a), is_element(field, b)
+  claim is_element(field, a ^ b)
+}
+
 pub proof fn doubling_distributes(field: Field, a: u32, b: u32) {
   claim doubled(field, a ^ b) == doubled(field, a) ^ doubled(field, b)
 }
