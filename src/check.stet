@@ -176,3 +176,10 @@ proof fn one_term_differs(a: [Bool], in_a: [Bool], b: [Bool], in_b: [Bool], at: 
 
   if count > 0 { one_term_differs(a, in_a, b, in_b, at, count - 1) }
 }
+
+pub proof fn same_buffers_same_xor(buffers: [Int], a: [Bool], b: [Bool]) {
+  require every buffer in buffers { bit_of(a, buffer) == bit_of(b, buffer) }
+  claim xor_of(buffers, a) == xor_of(buffers, b)
+
+  if buffers.size > 0 { same_buffers_same_xor(buffers[..buffers.size - 1], a, b) }
+}

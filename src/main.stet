@@ -33,7 +33,7 @@ Options is cli.Cli {
 }
 
 // Each case holds the message for the user.
-type Failure = bad_input(Text) | write_failed(Text)
+type Failure = bad_input(Text) | write_failed(Text) | search_failed(Text)
 
 fn chosen_field(options: Options) -> Field {
   word = options.polynomial else return Field.standard(options.bits)
@@ -68,6 +68,23 @@ fn print(text: Str) {
 }
 
 fn run(options: Options) {
+  // What's printed keeps the rules, for the matrix that was read and the options that were given.
+  claim before report.solution_text(matrix, shown, limit) {
+    read_matrix returned matrix
+      and limit == options.scratch
+      and optimizer.keeps_rules(shown, matrix, options.scratch, options.scale)
+  }
+
+  // The speeds are of the schedule that was printed.
+  claim before benchmark.measure(matrix, timed, _, _) {
+    report.solution_text(matrix, timed, _) called
+  }
+
+  // A fault in the search doesn't pass for success.
+  claim if succeeds {
+    every optimizer.optimize(_, _) returned solution { solution.fault is none }
+  }
+
   size = chosen_size(options)
   given = read_matrix(options)
   tries = options.tries else optimizer.default_tries(given)
@@ -76,6 +93,12 @@ fn run(options: Options) {
   print(report.solution_text(given, found, options.scratch))
   if size is some(bytes) {
     print("\n{report.speeds_text(benchmark.measure(given, found, bytes, options.seed))}")
+  }
+
+  if found.fault is some(fault) {
+    fail Failure.search_failed(
+      "this is only the direct method, as the search failed: {fault.message}"
+    )
   }
 }
 
@@ -87,6 +110,7 @@ fn main() -> u8 {
   options = cli.read<Options>("xorsched") catch e { return cli.report(e) }
   run(options) catch failure {
     return match failure {
+      :search_failed(message) => report_error(1, message)
       :bad_input(message) => report_error(2, message)
       :write_failed(message) => report_error(3, message)
     }

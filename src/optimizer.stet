@@ -17,8 +17,19 @@ pub type Tries = Int where 1 <= it <= 1_000_000_000
 
 pub data Search { scratch: Size, freedom: Freedom, tries: Tries, seed: u64 }
 
-// The matrix is the scaled one, which is what the schedule computes.
-pub data Solution { scaling: Scaling, matrix: Matrix, plan: Schedule }
+// The matrix is the scaled one, which is what the schedule computes. If the search had a fault,
+// this is the direct method on the given matrix.
+pub data Solution { scaling: Scaling, matrix: Matrix, plan: Schedule, fault: Fault? = none }
+
+pub table Fault    | message: LogLine {
+  bad_factors      | "its factors aren't allowed"
+  too_much_scratch | "its schedule has too many scratch buffers"
+  wrong_parity     | "its schedule doesn't compute the matrix"
+  too_many_xors    | "its schedule is longer than the direct method"
+}
+
+// What the search found, before it's checked.
+data Proposal { scaling: Scaling, plan: Schedule }
 
 // No one of these is best for every matrix.
 const reuse_limits: List<Percent> = [100, 85, 0]
@@ -29,33 +40,63 @@ pub fn default_tries(given: Matrix) -> Tries {
   ((1 << 20) / bits).clamp(3, 255)
 }
 
+pub spec fn keeps_rules(found: Solution, given: Matrix, scratch: Int, freedom: Freedom) -> Bool {
+  rules.gives_parity(found.plan, found.matrix)
+    and rules.costs_at_most_direct(found.plan, found.matrix)
+    and rules.costs_at_most_direct(found.plan, given)
+    and rules.keeps_to_buffers(found.plan, scratch)
+    and rules.is_scaled(found.matrix, given, found.scaling)
+    and rules.is_within(found.scaling, freedom)
+    // The code is as safe as the given one, and with no scaling, stored parity stays valid.
+    and losses.repairs_the_same(found.matrix, given)
+    and (freedom is not :off or found.matrix == given)
+}
+
 pub fn optimize(given: Matrix, search: Search) -> Solution {
-  claim rules.gives_parity(result.plan, result.matrix)
-  claim rules.costs_at_most_direct(result.plan, result.matrix)
-  claim rules.costs_at_most_direct(result.plan, given)
-  claim rules.keeps_to_buffers(result.plan, search.scratch)
-  claim rules.is_scaled(result.matrix, given, result.scaling)
-  claim rules.is_within(result.scaling, search.freedom)
+  claim keeps_rules(result, given, search.scratch, search.freedom)
 
-  // The code is as safe as the given one, and with no scaling, stored parity stays valid.
-  claim losses.repairs_the_same(result.matrix, given)
-  claim if search.freedom is :off { result.matrix == given }
+  // Without this, the fallback would hide a bug in the search from every test.
+  tested claim result.fault is none
 
-  (scaling, plan) = best_of_all(given, search)
-  if not scaling.is_allowed(given, search.freedom) { panic("the scaling isn't an allowed one") }
-  undo = scaling.inverse(given.field) else panic("a factor has no inverse")
+  decide(given, search, best_of_all(given, search))
+}
+
+// Whatever the search proposes, the answer keeps the rules.
+fn decide(given: Matrix, search: Search, take proposal: Proposal) -> Solution {
+  claim keeps_rules(result, given, search.scratch, search.freedom)
+
+  checked(given, search, proposal) catch fault { fall_back(given, fault) }
+}
+
+fn checked(given: Matrix, search: Search, take proposal: Proposal) -> Solution {
+  claim if succeeds { keeps_rules(result, given, search.scratch, search.freedom) }
+
+  Proposal { scaling, plan } = take proposal
+  if not scaling.is_allowed(given, search.freedom) { fail Fault.bad_factors }
+  undo = scaling.inverse(given.field) else fail Fault.bad_factors
   matrix = scaling.apply(given)
   bits = matrix.to_bits()
-  if not check.passes(plan, bits) { panic("the schedule doesn't compute the matrix") }
-  if plan.scratch > search.scratch { panic("the schedule has too many scratch buffers") }
+  if plan.scratch > search.scratch { fail Fault.too_much_scratch }
+  if not check.passes(plan, bits) { fail Fault.wrong_parity }
   if plan.xors() > min(bits.direct_xors(), given.to_bits().direct_xors()) {
-    panic("the schedule is longer than the direct method")
+    fail Fault.too_many_xors
   }
 
   proof rules.right_bits_give_parity(plan, bits, matrix)
   proof rules.ones_change_nothing(matrix, given, scaling)
   proof losses.scaling_keeps_repairs(matrix, given, scaling, undo)
   Solution { scaling, matrix, plan }
+}
+
+// The direct method on the given matrix, which is proved and so needs no check.
+fn fall_back(given: Matrix, fault: Fault) -> Solution {
+  claim keeps_rules(result, given, 0, :off) and result.fault == fault
+
+  (bits, scaling) = (given.to_bits(), Scaling.identity(given))
+  plan = schedule.direct(bits)
+  proof rules.right_bits_give_parity(plan, bits, given)
+  proof rules.ones_scale_to_itself(given, scaling)
+  Solution { scaling, matrix: given, plan, fault }
 }
 
 // Making a schedule takes as long as finding its circuit, so that's put off until it's needed.
@@ -70,7 +111,7 @@ fn Candidate.tie_break(edit self) -> (Size, Size) {
 
 // Each try has its own generator, and the earliest wins a tie, so the number of cores doesn't
 // affect the result.
-fn best_of_all(given: Matrix, search: Search) -> (Scaling, Schedule) {
+fn best_of_all(given: Matrix, search: Search) -> Proposal {
   nothing: Candidate? = none
   scaler = Scaler.new(given, search.freedom)
   var found = parallel.fold(
@@ -84,7 +125,7 @@ fn best_of_all(given: Matrix, search: Search) -> (Scaling, Schedule) {
   ) else panic("there's always a try")
 
   plan = take found.plan else buffers.assign(found.arranged.circuit())
-  (found.scaling, plan)
+  Proposal { scaling: found.scaling, plan }
 }
 
 // Try 0 is an extra one that leaves the matrix as it is, so that scaling can't make things worse.

@@ -4,6 +4,7 @@ import ./plain_pairs
 import ./plain_reuse
 import ./plain_scaling
 import ./samples { LargeSample, Sample }
+import ./schedule { Step }
 
 fn shortest(given: Matrix, freedom: Freedom, scratch: Size) -> Schedule {
   optimize(given, Search { scratch, freedom, tries: 3, seed: 0 }).plan
@@ -68,4 +69,37 @@ test "the solution for a real code is the plain search's" {
   given = each(samples.cauchy(8, 10, 4), samples.cauchy(16, 5, 3))
   search = Search { scratch: each(2, 100), freedom: :both, tries: 1, seed: 0 }
   expect optimize(given, search) == plain_search(given, search)
+}
+
+const small_search = Search { scratch: 2, freedom: :rows, tries: 1, seed: 0 }
+
+type Slip = scaled_column | outside_field | other_factor | lost_step | more_scratch | wasted_xors
+
+test "a search that slips gives the direct method, and says why" {
+  given = samples.cauchy(4, 4, 3)
+  var proposal = best_of_all(given, small_search)
+  expect decide(given, small_search, proposal).fault is none
+
+  slip = each(Slip.all)
+  output = proposal.plan.inputs
+  match slip {
+    :scaled_column => proposal.scaling.columns[0] = 2
+    :outside_field => proposal.scaling.rows[0] = 16
+    :other_factor => proposal.scaling.rows[0] = proposal.scaling.rows[0] % 15 + 1
+    :lost_step => _ = proposal.plan.steps.pop()
+    :more_scratch => proposal.plan.scratch = 3
+    :wasted_xors =>
+      proposal.plan.steps.grow_by(50, Step { target: output, sources: [output, 0, 0] })
+  }
+
+  fault: Fault = match slip {
+    :scaled_column | :outside_field => :bad_factors
+    :other_factor | :lost_step => :wrong_parity
+    :more_scratch => :too_much_scratch
+    :wasted_xors => :too_many_xors
+  }
+
+  plan = schedule.direct(given.to_bits())
+  expect decide(given, small_search, proposal)
+    == Solution { scaling: Scaling.identity(given), matrix: given, plan, fault }
 }

@@ -34,3 +34,16 @@ pub proof fn ones_change_nothing(printed: Matrix, given: Matrix, scaling: Scalin
     }
   }
 }
+
+pub proof fn ones_scale_to_itself(given: Matrix, scaling: Scaling) {
+  require scaling.rows.size == given.rows.size, scaling.columns.size == given.columns
+  require is_within(scaling, :off)
+  claim is_scaled(given, given, scaling)
+
+  field = given.field
+  prove every i in 0..given.rows.size {
+    every j in 0..given.columns { product(field, given.rows[i][j], 1) == given.rows[i][j] }
+  } by {
+    one_is_neutral(field, given.rows[i][j])
+  }
+}
