@@ -1,5 +1,5 @@
 // The symbolic check, which decides whether a schedule may be printed. Nothing that proposes a
-// schedule is proved, but this is: a schedule that passes is right for all data.
+// schedule is proved, but this is: a schedule passes just if it's right for all data.
 import parallel
 import ./matrix { BitMatrix }
 import ./schedule { Schedule, Step }
@@ -54,7 +54,7 @@ pub spec fn is_right(plan: Schedule, bits: BitMatrix) -> Bool {
 }
 
 pub fn passes(plan: Schedule, bits: BitMatrix) -> Bool {
-  claim if result { is_right(plan, bits) }
+  claim result == is_right(plan, bits)
 
   if plan.inputs != bits.columns or plan.outputs != bits.rows.size { return false }
   buffers = plan.buffers()
@@ -83,11 +83,7 @@ fn step_is_safe(step: Step, inputs: Size, buffers: Int) -> Bool {
 // cancels out.
 fn ends_as(steps: [Step], buffers: Size, output: Size, wanted: [Size]) -> Bool {
   require output < buffers
-  claim if result {
-    every start: List<Bool> {
-      if start.size == buffers { bit_of(after(steps, start), output) == xor_of(wanted, start) }
-    }
-  }
+  claim result == always_ends_as(steps, buffers, output, wanted)
 
   var marks = List.filled(buffers, false)
   proof unmarked_is_zero(marks, buffers)
@@ -103,8 +99,24 @@ fn ends_as(steps: [Step], buffers: Size, output: Size, wanted: [Size]) -> Bool {
   }
 
   flip_all(edit marks, wanted)
-  if marks.has(true) { return false }
-  true
+  wrong = marks.find(true) else return true
+
+  // A memory in which just that buffer is set gives the wrong output.
+  spec witness = only_set(wrong, buffers)
+  proof unmarked_is_zero(only_set(-1, buffers), buffers)
+  proof one_term_differs(marks, witness, only_set(-1, buffers), witness, wrong, buffers)
+  prove bit_of(after(steps, witness), output) != xor_of(wanted, witness)
+  false
+}
+
+spec fn always_ends_as(steps: [Step], buffers: Int, output: Int, wanted: [Size]) -> Bool {
+  every start: List<Bool> {
+    if start.size == buffers { bit_of(after(steps, start), output) == xor_of(wanted, start) }
+  }
+}
+
+spec fn only_set(buffer: Int, buffers: Int) -> List<Bool> {
+  range_list(0, buffers).map(other => other == buffer)
 }
 
 // Turns a formula about the memory after this step into one about the memory before it.

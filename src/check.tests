@@ -29,6 +29,12 @@ test "wrong schedules don't" {
   expect not accepts([(3, [0]), (3, [1, 3]), (4, [3, 2])])  // A step overwrites its own source.
 }
 
+test "a schedule for a matrix of another shape doesn't" {
+  plan = schedule.direct(BitMatrix { columns: 2, rows: [[0], [1]] })
+  expect not passes(plan, BitMatrix { columns: 3, rows: [[0], [1]] })
+  expect not passes(plan, BitMatrix { columns: 2, rows: [[0]] })
+}
+
 test "the direct method passes, but not with one source more" (
   sample: Sample,
   at: u16,
