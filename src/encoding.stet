@@ -26,8 +26,6 @@ pub spec fn holds_at(memory: [Bool], first: Int, field: Field, element: u32) -> 
 
 // The data packets that the direct method adds up, for one packet of a row's parity.
 pub spec fn sources(field: Field, row: [u32], packet: Int) -> [Int] {
-  claim every source in result { source < row.size * field.width }
-
   entry = row.last() else return []
   sources(field, row[..row.size - 1], packet)
     + entry_sources(field, entry, packet, (row.size - 1) * field.width, field.width)
@@ -35,8 +33,6 @@ pub spec fn sources(field: Field, row: [u32], packet: Int) -> [Int] {
 
 // Those among a shard's first `count`. Packet C is one if x^C times the entry has that bit.
 pub spec fn entry_sources(field: Field, entry: u32, packet: Int, first: Int, count: Int) -> [Int] {
-  claim every source in result { source < first + count }
-
   if not (0 < count <= 32) { return [] }
   is_source = has_bit32(product(field, u32(1) << (count - 1), entry), packet)
   before = entry_sources(field, entry, packet, first, count - 1)

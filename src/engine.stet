@@ -1,7 +1,6 @@
 // Runs a schedule on real bytes. A buffer is a packet, and a stripe is one packet for each input
 // and each output. The whole schedule runs on one stripe before the next, so that what it works on
 // stays in the nearest cache, and every stripe uses the same scratch packets.
-import parallel
 import random { Rng }
 import ./matrix { BitMatrix }
 import ./packets { Ahead, add, packet_words, store }
@@ -32,22 +31,27 @@ pub fn Memory.random(plan: Schedule, stripes: Size, edit rng: Rng) -> Memory {
 
 fn Memory.stripe_size(self) -> Size { @inputs + @outputs }
 
+pub spec fn Memory.has_right_parity(self, bits: BitMatrix) -> Bool {
+  @scratch * packet_words <= @words.size
+    and parity.are_right(@words[@scratch * packet_words..], bits)
+}
+
 // Whether every output is the XOR of its row's inputs. It leaves noise in place of the results.
 pub fn Memory.take_parity(edit self, bits: BitMatrix, edit rng: Rng) -> Bool {
   require bits.columns == @inputs, bits.rows.size == @outputs
+  claim if result { (old self).has_right_parity(bits) }
 
   noise = packets.random_packet(edit rng)
-  for index in 0..@scratch { store(edit @words, index, noise) }
+  for index in 0..@scratch {
+    invariant every n in @scratch * packet_words..@words.size { @words[n] == (old @words)[n] }
+    invariant index * packet_words <= @words.size
 
-  checker = Checker.new(bits)
+    store(edit @words, index, noise)
+  }
+
+  prove @words[@scratch * packet_words..] == (old @words)[@scratch * packet_words..]
   batch = batch_words.round_up(@stripe_size() * packet_words)
-  edit stripes = @words[@scratch * packet_words..]
-  var are_right = List.filled(stripes.size.ceil_div(batch), false)
-  parallel.each_index(are_right.size, n => {
-    are_right[n] = checker.take_parity(edit stripes.chunk_up_to(n, batch), noise)
-  })
-
-  not are_right.has(false)
+  Checker.new(bits).take_in_batches(edit @words[@scratch * packet_words..], batch, noise)
 }
 
 // With a pass per XOR, each XOR reads two buffers and writes one, as a library that only XORs two

@@ -66,17 +66,12 @@ fn parse_row(text: Str, line: Int, field: Field) -> List<u32> {
 
 // A matrix over GF(2). Each row lists the columns in which it has a one, in ascending order.
 pub data BitMatrix { columns: Size, rows: List<List<Size>> }
-
-pub spec fn BitMatrix.is_valid(self) -> Bool {
-  every row in @rows {
-    every column in row { column < @columns }
-  }
-}
+  where rows.all(row => row.all(column => column < columns))
 
 // Replaces each element e with a square of w by w bits, whose column c holds the bits of e * x^c.
 // Multiplying that square by an element's bits is the same as multiplying the element by e.
 pub fn Matrix.to_bits(self) -> BitMatrix {
-  claim encoding.is_expansion(result, self) and result.is_valid()
+  claim encoding.is_expansion(result, self)
   claim result.direct_xors() == encoding.direct_cost(@field, @rows)
 
   width = @field.width
@@ -84,10 +79,6 @@ pub fn Matrix.to_bits(self) -> BitMatrix {
   rows.reserve_exact(@rows.size * width)
   for i, row in @rows {
     invariant rows.size == i * width
-    invariant every columns in rows {
-      every column in columns { column < @columns * width }
-    }
-
     invariant every done in 0..i {
       every r in 0..width { rows[done * width + r] == sources(@field, @rows[done], r) }
     }

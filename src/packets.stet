@@ -9,9 +9,25 @@ pub const packet_words = 8 * rows
 
 pub type Packet = [[u64; 8]; rows]
 
-pub inline fn zeros() -> Packet { [[u64(0); 8]; rows] }
+// One word of a packet in memory, and of one in registers.
+pub spec fn word(words: [u64], index: Int, at: Int) -> u64 {
+  words.get(index * packet_words + at) else 0
+}
+
+pub spec fn lane(packet: Packet, at: Int) -> u64 {
+  if 0 <= at < packet_words { packet[at / 8][at % 8] } else { 0 }
+}
+
+pub inline fn zeros() -> Packet {
+  claim every at in 0..packet_words { lane(result, at) == 0 }
+
+  [[u64(0); 8]; rows]
+}
 
 pub inline fn add(edit sum: Packet, words: [u64], index: Int) {
+  claim 0 <= index and (index + 1) * packet_words <= words.size
+  claim every at in 0..packet_words { lane(sum, at) == lane(old sum, at) ^ word(words, index, at) }
+
   packet = words[index * packet_words..index * packet_words + packet_words]
   for row in 0..rows {
     for k in 0..8 { sum[row][k] ^= packet[8 * row + k] }
@@ -19,6 +35,9 @@ pub inline fn add(edit sum: Packet, words: [u64], index: Int) {
 }
 
 pub inline fn store(edit words: [u64], index: Int, value: Packet) {
+  claim every at in 0..packet_words { word(words, index, at) == lane(value, at) }
+  claim every n in 0..words.size { n / packet_words == index or words[n] == (old words)[n] }
+
   edit packet = words[index * packet_words..index * packet_words + packet_words]
   for row in 0..rows {
     for k in 0..8 { packet[8 * row + k] = value[row][k] }
@@ -27,6 +46,11 @@ pub inline fn store(edit words: [u64], index: Int, value: Packet) {
 
 // Sets a bit in `found` for each one in the packet.
 pub inline fn gather_ones(edit found: [u64; 8], packet: Packet) {
+  claim if every k in 0..8 { found[k] == 0 } {
+    (every k in 0..8 { (old found)[k] == 0 })
+      and every at in 0..packet_words { lane(packet, at) == 0 }
+  }
+
   for row in 0..rows {
     for k in 0..8 { found[k] |= packet[row][k] }
   }
@@ -35,7 +59,7 @@ pub inline fn gather_ones(edit found: [u64; 8], packet: Packet) {
 pub fn random_packet(edit rng: Rng) -> Packet {
   var packet = zeros()
   for edit row in packet {
-    for edit word in row { word = rng.next() }
+    for edit item in row { item = rng.next() }
   }
 
   packet

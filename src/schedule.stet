@@ -15,7 +15,7 @@ pub fn Schedule.xors(self) -> Int { @steps.sum(step => max(step.sources.size - 1
 
 // The direct method, which works out each output from the inputs alone.
 pub fn direct(bits: BitMatrix) -> Schedule {
-  claim if bits.is_valid() { is_right(result, bits) }
+  claim is_right(result, bits)
   claim result.scratch == 0 and result.xors() == bits.direct_xors()
 
   var steps = List<Step>()
@@ -28,7 +28,7 @@ pub fn direct(bits: BitMatrix) -> Schedule {
   }
 
   prove every start: List<Bool> {
-    if bits.is_valid() and start.size == bits.columns + bits.rows.size {
+    if start.size == bits.columns + bits.rows.size {
       every row in 0..bits.rows.size {
         bit_of(after(steps, start), bits.columns + row) == xor_of(bits.rows[row], start)
       }
