@@ -73,8 +73,44 @@ pub inline fn BitTable.toggle(edit self, row: Index, column: Index) {
 
 pub inline fn BitTable.row(self, row: Index) -> [Block] { @blocks.chunk(row, @stride) }
 
-pub fn BitTable.toggle_row(edit self, row: Size, other: [Block]) {
-  for n, edit block in @blocks.chunk(row, @stride) {
+// The bits of a row's columns from 512 * block + 64 * k on.
+pub spec fn BitTable.word(self, row: Int, block: Int, k: Int) -> u64 {
+  if not (0 <= block < @stride and 0 <= k < 8) { return 0 }
+  found = @blocks.get(row * @stride + block) else return 0
+  found[k]
+}
+
+pub spec fn BitTable.has_shape_of(self, other: BitTable) -> Bool {
+  @rows == other.rows and @columns == other.columns and @stride == other.stride
+}
+
+// Adds a row of another table to one of this one.
+pub fn BitTable.toggle_row(edit self, row: Size, other: BitTable, other_row: Index) {
+  proved require @has_shape_of(other)
+  claim @has_shape_of(other)
+  claim every each: Size, block: Size {
+    every k in 0..8 {
+      before = (old self).word(each, block, k)
+      @word(each, block, k)
+        == if each == row { before ^ other.word(other_row, block, k) } else { before }
+    }
+  }
+
+  add_blocks(edit @blocks.chunk(row, @stride), other.row(other_row))
+  prove every each: Size, block: Size {
+    if block < @stride {
+      (row * @stride <= each * @stride + block < row * @stride + @stride) == (each == row)
+    }
+  }
+}
+
+inline fn add_blocks(edit blocks: [Block], other: [Block]) {
+  require other.size == blocks.size
+  claim every n in 0..blocks.size {
+    every k in 0..8 { blocks[n][k] == (old blocks)[n][k] ^ other[n][k] }
+  }
+
+  for n, edit block in blocks {
     for k in 0..8 { block[k] ^= other[n][k] }
   }
 }
