@@ -5,7 +5,9 @@ import ./scaling { Freedom }
 
 fn solved(freedom: Freedom) -> (Matrix, Solution) {
   given = samples.cauchy(4, 3, 2)
-  (given, optimizer.optimize(given, Search { scratch: 2, freedom, tries: 1, seed: 0 }))
+  found = optimizer.optimize(given, Search { scratch: 2, freedom, tries: 1, seed: 0 })
+  expect found.fault is none
+  (given, found)
 }
 
 test "the data is rounded up to whole stripes" {

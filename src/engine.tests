@@ -23,7 +23,9 @@ fn Memory.has_parity(self, bits: BitMatrix) -> Bool {
 
 test "a run gives the plain version's parity, and leaves the data alone" (sample: Sample) {
   search = Search { scratch: 3, freedom: :off, tries: 1, seed: sample.seed }
-  (bits, plan) = (sample.matrix().to_bits(), optimizer.optimize(sample.matrix(), search).plan)
+  found = optimizer.optimize(sample.matrix(), search)
+  expect found.fault is none
+  (bits, plan) = (sample.matrix().to_bits(), found.plan)
   var rng = random.new(sample.seed)
   before = Memory.random(plan, 2, edit rng)
   var memory = copy before

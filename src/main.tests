@@ -92,6 +92,21 @@ test "bad input is refused with the reason" with scenarios {
   })
 }
 
+// A slip in any of these would print a schedule that's right, but not for what was asked.
+test "the defaults are those in README.md, and each option reaches the search" with scenarios {
+  input = "71 167 122 186\n167 71 186 122\n122 186 71 167"
+  with_tool(() => {
+    plain = run_command("--size 0", input: input)
+    expect plain
+      == run_command("-w 8 -p 0x11d -s 16 --scale both -t 255 --seed 0 --size 0", input: input)
+    for option in ["-w 9", "-p 0x11b", "-s 0", "--scale rows", "--scale off", "-t 1", "--seed 1"] {
+      other = run_command("{option} --size 0", input: input)
+      expect other.exit_code == 0
+      expect reader.section(other.stdout, "Schedule") != reader.section(plain.stdout, "Schedule")
+    }
+  })
+}
+
 test "a reader that goes away ends the tool with 141" with scenarios {
   with_tool(() => {
     process = start_command("in -t 1 --size 0")

@@ -7,7 +7,9 @@ import ./samples { LargeSample, Sample }
 import ./schedule { Step }
 
 fn shortest(given: Matrix, freedom: Freedom, scratch: Size) -> Schedule {
-  optimize(given, Search { scratch, freedom, tries: 3, seed: 0 }).plan
+  found = optimize(given, Search { scratch, freedom, tries: 3, seed: 0 })
+  expect found.fault is none
+  found.plan
 }
 
 // The rules would all hold of the direct method, so these say that the search achieves something.
@@ -27,7 +29,7 @@ test "few of a generous limit's buffers are used" {
 test "a matrix that can't be improved is left as it is" {
   given = Matrix { field: Field.standard(8), columns: 3, rows: [[1, 1, 1], [0, 0, 0]] }
   found = optimize(given, Search { scratch: 4, freedom: :both, tries: 3, seed: 0 })
-  expect found.scaling == Scaling.identity(given)
+  expect found.fault is none and found.scaling == Scaling.identity(given)
   expect found.plan == schedule.direct(given.to_bits())
 }
 

@@ -1,7 +1,7 @@
 import random
 import ./matrix { BitMatrix }
 import ./plain_pairs
-import ./samples { Sample }
+import ./samples { LargeSample, Sample }
 
 fn extracted(inputs: Size, rows: [List<Size>]) -> Circuit {
   var rng = random.new(1)
@@ -40,6 +40,15 @@ fn expect_plain_pairs(bits: BitMatrix, seed: u32) {
 
 test "the pairs are the plain version's" (sample: Sample) {
   expect_plain_pairs(sample.matrix().to_bits(), sample.seed)
+}
+
+test "a large matrix's rows keep their values, and its pairs are the plain version's" (
+  sample: LargeSample,
+) {
+  bits = sample.matrix().to_bits()
+  found = extracted(bits.columns, bits.rows)
+  expect found.without_temps(_ => true).outputs.map(terms => terms.sorted()) == bits.rows
+  expect_plain_pairs(bits, sample.seed)
 }
 
 // These take several blocks, and counts of every width.

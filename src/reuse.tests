@@ -1,6 +1,6 @@
 import ./matrix { BitMatrix }
 import ./plain_reuse
-import ./samples { Sample }
+import ./samples { LargeSample, Sample }
 
 const staircase = BitMatrix {
   columns: 5,
@@ -18,10 +18,20 @@ test "a lower limit leaves out the smaller savings" {
   expect reuse_outputs(samples.packed(staircase), 0).table.lists().nested() == staircase.rows
 }
 
-test "the choices are the plain version's" (sample: Sample, limit: Percent) {
-  bits = sample.matrix().to_bits()
+fn expect_plain_choices(bits: BitMatrix, limit: Percent) {
   (reused, plain) =
     (reuse_outputs(samples.packed(bits), limit), plain_reuse.reuse_outputs(bits, limit))
   expect reused.reuses == plain.reuses
   expect reused.table.lists().nested() == plain.outputs
+}
+
+test "the choices are the plain version's" (sample: Sample, limit: Percent) {
+  expect_plain_choices(sample.matrix().to_bits(), limit)
+}
+
+test "the choices for a large matrix are the plain version's" (
+  sample: LargeSample,
+  limit: Percent,
+) {
+  expect_plain_choices(sample.matrix().to_bits(), limit)
 }

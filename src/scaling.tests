@@ -1,7 +1,7 @@
 import random
 import ./field { Field }
 import ./plain_scaling
-import ./samples { Sample }
+import ./samples { LargeSample, Sample }
 
 fn descended(given: Matrix, freedom: Freedom, seed: u32) -> Scaling {
   var rng = random.new(seed)
@@ -17,13 +17,23 @@ test "the ones that are counted are those of the bits" (sample: Sample) {
   expect total_ones(matrix) == matrix.to_bits().rows.sum(row => row.size)
 }
 
-test "the scaling is the plain version's" (sample: Sample, freedom: Freedom) {
-  given = sample.matrix()
-  var rng = random.new(sample.seed), plain_rng = random.new(sample.seed)
+fn expect_plain_scaling(given: Matrix, freedom: Freedom, seed: u32) {
+  var rng = random.new(seed), plain_rng = random.new(seed)
   found = Scaler.new(given, freedom).sparse_scaling(edit rng)
   expect found.scaling == plain_scaling.sparse_scaling(given, freedom, edit plain_rng)
   expect found.entries == found.scaling.apply(given).rows.flatten()
   expect rng.next() == plain_rng.next()
+}
+
+test "the scaling is the plain version's" (sample: Sample, freedom: Freedom) {
+  expect_plain_scaling(sample.matrix(), freedom, sample.seed)
+}
+
+test "the scaling of a large matrix is the plain version's" (
+  sample: LargeSample,
+  freedom: Freedom,
+) {
+  expect_plain_scaling(sample.matrix(), freedom, sample.seed)
 }
 
 test "a row of equal elements becomes a row of 1s, in a field of any size" {
