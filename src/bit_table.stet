@@ -97,11 +97,6 @@ pub fn BitTable.toggle_row(edit self, row: Size, other: BitTable, other_row: Ind
   }
 
   add_blocks(edit @blocks.chunk(row, @stride), other.row(other_row))
-  prove every each: Size, block: Size {
-    if block < @stride {
-      (row * @stride <= each * @stride + block < row * @stride + @stride) == (each == row)
-    }
-  }
 }
 
 inline fn add_blocks(edit blocks: [Block], other: [Block]) {

@@ -44,12 +44,10 @@ pub fn Memory.take_parity(edit self, bits: BitMatrix, edit rng: Rng) -> Bool {
   noise = packets.random_packet(edit rng)
   for index in 0..@scratch {
     invariant every n in @scratch * packet_words..@words.size { @words[n] == (old @words)[n] }
-    invariant index * packet_words <= @words.size
 
     store(edit @words, index, noise)
   }
 
-  prove @words[@scratch * packet_words..] == (old @words)[@scratch * packet_words..]
   batch = batch_words.round_up(@stripe_size() * packet_words)
   Checker.new(bits).take_in_batches(edit @words[@scratch * packet_words..], batch, noise)
 }

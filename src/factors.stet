@@ -1,5 +1,5 @@
 // Finds the factor that leaves a row or a column with the fewest ones in its bits.
-import ./field { Field, is_element, product, sum_is_element, zero_absorbs }
+import ./field { Field, is_element, product, zero_absorbs }
 
 pub type Factor = u32 where it != 0
 
@@ -46,12 +46,10 @@ pub fn Chooser.new(field: Field) -> Chooser {
   prove every b in 0..order { product(field, 0, u32(b)) == 0 } by { zero_absorbs(field, u32(b)) }
   var products = List.filled(order, [u8(0); small_order])
   for element in 1..order {
-    invariant products.size == order and has_products(products, field, element)
     invariant every b in element..order { products[b][0] == 0 }
 
     for factor in 1..order {
       invariant products.size == order and has_products(products, field, element)
-      invariant every b in element..order { products[b][0] == 0 }
       invariant every a in 0..factor {
         products[element][a] == product(field, u32(a), u32(element))
       }
@@ -67,11 +65,7 @@ pub fn Chooser.new(field: Field) -> Chooser {
   for element in 0..order {
     invariant ones.size == order and bars_outsiders(ones, field)
 
-    for factor in 1..order {
-      invariant ones.size == order and bars_outsiders(ones, field)
-
-      ones[element][factor] = weights[products[element][factor]]
-    }
+    for factor in 1..order { ones[element][factor] = weights[products[element][factor]] }
   }
 
   Chooser { field, products, ones }
@@ -105,10 +99,8 @@ simd fn sum_ones(ones: [ByFactor], elements: [u32]) -> [u16; small_order] {
 
   var sums = [u16(0); small_order]
   for n, element in elements {
+    // This is why the sums need no test for overflow.
     invariant every k in 0..small_order { sums[k] <= 255 * n }
-    invariant every k in 0..small_order {
-      if is_barred(ones, k) { sums[k] == 255 * n }
-    }
 
     by_factor = ones[element]
     for k in 0..small_order { sums[k] += by_factor[k] }
@@ -125,9 +117,7 @@ simd fn first_lowest(sums: [u16; small_order]) -> (Factor, Int) {
     invariant if k > 0 { lowest >> 8 == sums[lowest & 255] } else { lowest == u32.max_value() }
     invariant if k > 1 { lowest <= (u32(sums[1]) << 8) | 1 }
 
-    key = (u32(sums[k]) << 8) | u32(k)
-    prove key >> 8 == sums[k] and key & 255 == k by bits
-    lowest = min(lowest, key)
+    lowest = min(lowest, (u32(sums[k]) << 8) | u32(k))
   }
 
   (lowest & 255, lowest >> 8)
@@ -228,8 +218,6 @@ inline fn multiply_lanes(field: Field, a: Lanes, b: Lanes) -> Lanes {
 
     prove every k in 0..lanes {
       if are_elements(field, a) { is_element(field, multiple[k] ^ shifted[k]) }
-    } by {
-      sum_is_element(field, multiple[k], shifted[k])
     }
 
     mask = u32(1) << bit

@@ -107,6 +107,8 @@ fn report_error(exit_code: u8, message: Str) -> u8 {
 }
 
 fn main() -> u8 {
+  claim if result == 0 { run never failed }
+
   options = cli.read<Options>("xorsched") catch e { return cli.report(e) }
   run(options) catch failure {
     return match failure {

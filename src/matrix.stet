@@ -72,7 +72,7 @@ pub data BitMatrix { columns: Size, rows: List<List<Size>> }
 // Multiplying that square by an element's bits is the same as multiplying the element by e.
 pub fn Matrix.to_bits(self) -> BitMatrix {
   claim encoding.is_expansion(result, self)
-  claim result.direct_xors() == encoding.direct_cost(@field, @rows)
+  claim result.rows.sum(columns => max(columns.size - 1, 0)) == encoding.direct_cost(@field, @rows)
 
   width = @field.width
   var rows = List<List<Size>>()
@@ -100,7 +100,6 @@ fn expand_row(field: Field, row: [u32]) -> List<List<Size>> {
 
   var rows = List.filled(field.width, List<Size>())
   for j, entry in row {
-    invariant rows.size == field.width
     invariant every r in 0..field.width { rows[r] == sources(field, row[..j], r) }
 
     add_square(edit rows, field, entry, j * field.width)
@@ -128,12 +127,6 @@ inline fn add_square(edit rows: [List<Size>], field: Field, entry: u32, first: S
     }
 
     for r in 0..field.width {
-      invariant every other in 0..field.width {
-        rows[other]
-          == (old rows)[other]
-            + entry_sources(field, entry, other, first, if other < r { c + 1 } else { c })
-      }
-
       if (column >> r) & 1 == 1 { rows[r].push(first + c) }
     }
 

@@ -61,12 +61,14 @@ pub fn optimize(given: Matrix, search: Search) -> Solution {
 // Whatever the search proposes, the answer keeps the rules.
 fn decide(given: Matrix, search: Search, take proposal: Proposal) -> Solution {
   claim keeps_rules(result, given, search.scratch, search.freedom)
+  claim result.fault is not none or result.plan == (old proposal).plan
 
   checked(given, search, proposal) catch fault { fall_back(given, fault) }
 }
 
 fn checked(given: Matrix, search: Search, take proposal: Proposal) -> Solution {
   claim if succeeds { keeps_rules(result, given, search.scratch, search.freedom) }
+  claim if succeeds { result.plan == (old proposal).plan }
 
   Proposal { scaling, plan } = take proposal
   if not scaling.is_allowed(given, search.freedom) { fail Fault.bad_factors }

@@ -51,8 +51,6 @@ pub fn Checker.new(bits: BitMatrix) -> Checker {
   group = (u64(bits.columns - 1).bit_width() - 4).clamp(1, 7)
   var sums = List<Sum>(), first: Size = 0
   while first < bits.rows.size {
-    invariant first <= bits.rows.size and cover(sums, bits, first)
-
     count = min(group, bits.rows.size - first)
     add_group(edit sums, bits, first, count)
     first += count
@@ -69,7 +67,6 @@ fn add_group(edit sums: List<Sum>, bits: BitMatrix, first: Size, count: Size) {
   patterns = patterns_of(bits.rows[first..first + count], bits.columns)
   by_pattern = columns_by_pattern(patterns, count)
   for pattern, sources in by_pattern {
-    invariant are_in_range(sums, bits)
     invariant every row in 0..bits.rows.size {
       every column in 0..bits.columns {
         is_odd(taken_from(sums, bits.columns + row), column)
@@ -78,15 +75,8 @@ fn add_group(edit sums: List<Sum>, bits: BitMatrix, first: Size, count: Size) {
       }
     }
 
-    prove every row in first..first + count {
-      every column in 0..bits.columns {
-        has_bit32(patterns[column], row - first) == is_odd(bits.rows[row], column)
-      }
-    }
-
     if pattern == 0 or sources.is_empty() { continue }
     sum = Sum { sources, targets: targets_of(u32(pattern), bits.columns + first, count) }
-    proof one_more_sum(sums, sum)
     sums.push(sum)
   }
 }
@@ -98,12 +88,9 @@ fn patterns_of(rows: [List<Size>], columns: Size) -> List<u32> {
 
   var patterns = List.filled(columns, u32(0))
   for n, row in rows {
-    invariant patterns.size == columns and are_patterns(patterns, rows, n, [])
-
     for at, column in row {
       invariant patterns.size == columns and are_patterns(patterns, rows, n, row[..at])
 
-      proof flip_bit(patterns.get(column) else 0, n)
       patterns[column] ^= u32(1) << n
     }
   }
@@ -116,11 +103,7 @@ fn columns_by_pattern(patterns: [u32], bits: Size) -> List<List<u32>> {
   claim are_sorted_by_pattern(result, patterns)
 
   var by_pattern = List.filled(1 << bits, List<u32>())
-  for column, pattern in patterns {
-    invariant are_sorted_by_pattern(by_pattern, patterns[..column])
-
-    by_pattern[pattern].push(u32(column))
-  }
+  for column, pattern in patterns { by_pattern[pattern].push(u32(column)) }
 
   by_pattern
 }
@@ -132,8 +115,6 @@ fn targets_of(pattern: u32, first: Size, count: Size) -> List<u32> {
 
   var targets = List<u32>()
   for n in 0..count {
-    invariant are_targets(targets, pattern, first, n)
-
     if (pattern >> n) & 1 == 1 { targets.push(u32(first + n)) }
   }
 
@@ -174,8 +155,6 @@ simd fn Checker.take_parity(self, edit stripes: [u64], noise: Packet) -> Bool {
       every done in 0..n { is_right(stripe_of(old stripes, done, size), @bits) }
     }
 
-    prove (n + 1) * size <= stripes.size
-    prove stripes[n * size..][..size] == stripe_of(old stripes, n, size)
     @take_stripe(edit stripes[n * size..], edit wrong_bits, noise, work)
   }
 
@@ -200,6 +179,7 @@ inline fn Checker.take_stripe(
   spec start = (old words)[..stripe_words(@bits)]
   var ahead = Ahead.new(size, size, work)
   for n, sum in @sums {
+    // The inputs stay as they were, and each output has lost just the sums so far.
     invariant only_outputs_differ(words, old words, @bits)
     invariant have_lost(words, start, @sums[..n], @bits)
 
@@ -218,9 +198,7 @@ inline fn add_up(sources: [u32], words: [u64], edit ahead: Ahead) -> Packet {
   claim every at in 0..packet_words { lane(result, at) == xor_at(sources, words, at) }
 
   var total = packets.zeros()
-  for n, source in sources {
-    invariant every at in 0..packet_words { lane(total, at) == xor_at(sources[..n], words, at) }
-
+  for source in sources {
     add(edit total, words, source)
     ahead.advance(words)
   }

@@ -50,7 +50,6 @@ pub simd fn reuse_outputs(bits: BitTable, limit: Percent) -> Reused {
   var unfinished = List<Choice>()
   for row in 0..bits.rows {
     invariant unfinished.size == row
-    invariant every n in 0..row { unfinished[n].row == n and unfinished[n].base is none }
 
     ones = bits.ones(row)
     unfinished.push(Choice { row, terms: ones, to_beat: (ones * limit).ceil_div(100) })
@@ -67,9 +66,6 @@ pub simd fn reuse_outputs(bits: BitTable, limit: Percent) -> Reused {
 
     prove reused.is_sound(bits)
     for edit choice in unfinished {
-      invariant are_waiting(unfinished, reused.reuses, bits.rows)
-      invariant every other in unfinished { other.row != next.row }
-
       terms = 1 + bits.distance(choice.row, next.row)
       if terms < choice.to_beat {
         choice = Choice { row: choice.row, terms, to_beat: terms, base: next.row }

@@ -45,9 +45,7 @@ fn inverses(field: Field, factors: [Factor]) -> List<Factor>? {
   claim if result is some(found) { losses.are_inverses(field, factors, found) }
 
   var found = List<Factor>()
-  for at, factor in factors {
-    invariant losses.are_inverses(field, factors[..at], found)
-
+  for factor in factors {
     inverse = field.inverse(factor)
     if field.multiply(factor, inverse) != 1 { return none }
     found.push(inverse)
@@ -112,13 +110,6 @@ pub fn Scaler.unscaled(self) -> Scaled {
   claim result.is_sound(@given, :off)
 
   proof flatten_by_rows(@given.rows, @given.columns)
-  prove every i in 0..@given.rows.size {
-    every j in 0..@given.columns {
-      product(@given.field, @given.rows[i][j], 1) == @given.rows[i][j]
-    }
-  } by {
-    one_is_neutral(@given.field, @given.rows[i][j])
-  }
 
   Scaled { scaling: Scaling.identity(@given), entries: @given.rows.flatten() }
 }
@@ -131,8 +122,6 @@ pub fn Scaler.sparse_scaling(self, edit rng: Rng) -> Scaled {
   var best = @descend(edit rng)
   if @freedom is :rows { return best }
   for _ in 1..descents_per_try {
-    invariant best.is_sound(@given, @freedom)
-
     other = @descend(edit rng)
     if other.ones < best.ones { best = other }
   }
@@ -155,8 +144,6 @@ fn Scaler.descend(self, edit rng: Rng) -> Scaled {
   var scaled = @unscaled()
   if @freedom is :both {
     for j in 0..@given.columns {
-      invariant scaled.is_sound(@given, @freedom)
-
       @scale(edit scaled, :columns, j, u32(rng.between(1, @given.field.order() - 1)))
     }
   }
@@ -164,9 +151,7 @@ fn Scaler.descend(self, edit rng: Rng) -> Scaled {
   _ = @improve(edit scaled, :rows)
 
   // Once one side gains nothing, the other is as it was last left, which is at its best.
-  while @freedom is :both and @improve(edit scaled, :columns) and @improve(edit scaled, :rows) {
-    invariant scaled.is_sound(@given, @freedom)
-  }
+  while @freedom is :both and @improve(edit scaled, :columns) and @improve(edit scaled, :rows) {}
 
   scaled
 }
@@ -181,8 +166,6 @@ fn Scaler.improve(self, edit scaled: Scaled, side: Side) -> Bool {
   var elements = List.filled(length, u32(0)), has_gained = false
   scaled.ones = 0
   for line in 0..lines {
-    invariant scaled.is_sound(@given, @freedom)
-
     (first, stride) = @locate(side, line)
     for n, edit element in elements { element = scaled.entries[first + n * stride] }
     (factor, ones) = @chooser.best_factor(elements)
@@ -251,7 +234,6 @@ inline fn Scaler.scale_entries(self, edit entries: [u32], side: Side, line: Size
     spec (row, column) = if side is :rows { (line, n) } else { (n, line) }
     prove entry_at(entries, @given.columns, row, column)
       == entry_at(old entries, @given.columns, row, column)
-    proof places_differ(@given.columns, row, column)
     edit entry = entries[first + n * stride]
     entry = @chooser.multiply(entry, factor)
   }

@@ -16,7 +16,9 @@ pub fn Schedule.xors(self) -> Int { @steps.sum(step => max(step.sources.size - 1
 // The direct method, which works out each output from the inputs alone.
 pub fn direct(bits: BitMatrix) -> Schedule {
   claim is_right(result, bits)
-  claim result.scratch == 0 and result.xors() == bits.direct_xors()
+  claim result.scratch == 0
+  claim result.steps.sum(step => max(step.sources.size - 1, 0))
+    == bits.rows.sum(row => max(row.size - 1, 0))
 
   var steps = List<Step>()
   for index, row in bits.rows {

@@ -22,7 +22,6 @@ pub proof fn sources_give_parity(
       entry_sources(field, entry, packet, j * width, width),
       memory,
     )
-    bits_add(parity(field, row[..j], shards), product(field, shards[j], entry), packet)
   }
 }
 
@@ -50,14 +49,8 @@ proof fn entry_sources_give_product(
     entry_sources_give_product(field, entry, packet, first, count - 1, memory, shard)
     prove low_bits(shard, count)
       == if has_bit32(shard, count - 1) { lower ^ top } else { lower } by bits
-    prove bit_of(memory, first + (count - 1)) == has_bit32(shard, count - 1)
     distributes(field, lower, top, entry)
-    bits_add(product(field, lower, entry), product(field, top, entry), packet)
   }
-}
-
-proof fn bits_add(a: u32, b: u32, bit: Int) {
-  claim has_bit32(a ^ b, bit) == (has_bit32(a, bit) != has_bit32(b, bit))
 }
 
 pub proof fn xor_of_joined(a: [Int], b: [Int], memory: [Bool]) {

@@ -75,7 +75,6 @@ pub proof fn associates(field: Field, a: u32, b: u32, c: u32) {
   require is_element(field, a), is_element(field, b), is_element(field, c)
   claim product(field, product(field, a, b), c) == product(field, a, product(field, b, c))
 
-  commutes(field, a, b)
   factors_swap(field, b, a, c)
   commutes(field, a, product(field, b, c))
 }

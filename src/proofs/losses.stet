@@ -27,6 +27,7 @@ pub proof fn scaling_keeps_repairs(
     cancels(field, given.rows[i][j], scaling.rows[i], undo.rows[i])
   }
 
+  // The inverses scale the printed matrix back, so one lemma serves for both directions.
   inverses_swap(field, scaling.rows, undo.rows)
   inverses_swap(field, scaling.columns, undo.columns)
   prove is_scaled(given, printed, undo)
@@ -66,6 +67,8 @@ proof fn repair_carries_over(
     }
 
     prove is_data(from, big_a) and is_data(from, big_b) and look_alike(from, lost, big_a, big_b)
+
+    // The other code tells these multiples apart, and dividing gives the data back.
     prove big_a == big_b
     prove every j in 0..from.columns { a[j] == b[j] } by {
       cancels(field, a[j], scaling.columns[j], undo.columns[j])

@@ -53,21 +53,6 @@ spec fn are_targets(targets: [u32], pattern: u32, first: Int, count: Int) -> Boo
   }
 }
 
-proof fn flip_bit(pattern: u32, n: Int) {
-  require 0 <= n < 7
-  claim every other in 0..7 {
-    has_bit32(pattern ^ (u32(1) << n), other) == (has_bit32(pattern, other) != (other == n))
-  }
-}
-
-proof fn one_more_sum(sums: [Sum], sum: Sum) {
-  claim every output: Int, column: Int {
-    is_odd(taken_from(sums + [sum], output), column)
-      == (is_odd(taken_from(sums, output), column)
-        != (is_odd(sum.targets, output) and is_odd(sum.sources, column)))
-  }
-}
-
 spec fn is_clear(found: [u64; 8]) -> Bool {
   every k in 0..8 { found[k] == 0 }
 }
@@ -131,15 +116,12 @@ proof fn one_more_taken(
         == word(start, output, at) ^ xor_at(taken_from(sums, output), start, at)
     }
   } by {
-    same_words_same_xor(last.sources, before, start, at)
     xors_regroup(
       word(start, output, at),
       xor_at(taken_from(sums[..sums.size - 1], output), start, at),
       lane(total, at),
     )
     xor_at_joined(taken_from(sums[..sums.size - 1], output), last.sources, start, at)
-    prove word(words, output, at)
-      == word(before, output, at) ^ if is_odd(last.targets, output) { lane(total, at) } else { 0 }
   }
 }
 
@@ -165,13 +147,6 @@ proof fn takes_only_inputs(sums: [Sum], bits: BitMatrix, output: Int) {
   claim every source in taken_from(sums, output) { 0 <= source < bits.columns }
 
   if sums.size > 0 { takes_only_inputs(sums[..sums.size - 1], bits, output) }
-}
-
-proof fn same_words_same_xor(sources: [Int], a: [u64], b: [u64], at: Int) {
-  require every source in sources { word(a, source, at) == word(b, source, at) }
-  claim xor_at(sources, a, at) == xor_at(sources, b, at)
-
-  if sources.size > 0 { same_words_same_xor(sources[..sources.size - 1], a, b, at) }
 }
 
 proof fn xors_regroup(a: u64, b: u64, c: u64) {
@@ -244,15 +219,12 @@ proof fn batches_join(words: [u64], middle: Int, end: Int, bits: BitMatrix) {
 
   size = stripe_words(bits)
   (count, more) = (middle / size, (end - middle) / size)
-  prove middle == count * size and end == (count + more) * size
-  prove end % size == 0 and end / size == count + more
   prove every n in 0..count + more { is_right(stripe_of(words[..end], n, size), bits) } by {
+    // Each stripe is in one part or the other.
     if n < count {
       stripe_of_part(words, 0, middle, end, n, size)
-      prove is_right(stripe_of(words[..middle], n, size), bits)
     } else {
       stripe_of_part(words, count, end, end, n - count, size)
-      prove is_right(stripe_of(words[middle..end], n - count, size), bits)
     }
   }
 }
@@ -274,7 +246,6 @@ proof fn batches_are_right(words: [u64], batch: Int, count: Int, bits: BitMatrix
 
   if count > 0 {
     batches_are_right(words, batch, count - 1, bits)
-    prove batch_is_right(words, batch, count - 1, bits)
     batches_join(words, (count - 1) * batch, min(count * batch, words.size), bits)
   }
 }

@@ -1,3 +1,4 @@
+// From the bits and the factors that the code checks to the rules as a user has them.
 part of rules
 
 pub proof fn right_bits_give_parity(plan: Schedule, bits: BitMatrix, matrix: Matrix) {
@@ -22,6 +23,7 @@ pub proof fn right_bits_give_parity(plan: Schedule, bits: BitMatrix, matrix: Mat
   }
 }
 
+// This and the next take 1 to be neutral in each entry.
 pub proof fn ones_change_nothing(printed: Matrix, given: Matrix, scaling: Scaling) {
   require is_scaled(printed, given, scaling)
   claim if is_within(scaling, :off) { printed == given }

@@ -1,15 +1,6 @@
 // The lemmas for keeping the scaled entries in one list, and multiplying a line of them at a time.
 part of scaling
 
-proof fn places_differ(columns: Int, row: Int, column: Int) {
-  require 0 <= column < columns
-  claim every i: Int {
-    every j in 0..columns {
-      (i * columns + j == row * columns + column) == (i == row and j == column)
-    }
-  }
-}
-
 proof fn factor_moves_out(field: Field, entry: u32, by_row: u32, by_column: u32, factor: u32) {
   require is_element(field, entry),
     is_element(field, by_row),
