@@ -13,6 +13,9 @@
   from memory, with one method running at a time. Those runs are most of the time and memory of a
   command with `--size 1G`. Making the data a piece at a time, on every core, would need far less of
   both, but would show the speed from a cache, with the cores competing.
+- **Should a panic inside the search still give a schedule?** An answer that fails the checks does,
+  but a panic doesn't. Running the tries in `tasks.isolated` would catch one, and made the search 6%
+  to 25% slower, so it's left out.
 
 ## Rules that must always hold
 1. The schedule gives me exactly the parity of the printed matrix, whatever my data is, and whatever
@@ -35,5 +38,6 @@
   alone, and the parity takes memory on top of that. A speed is data bytes per second, in the
   fastest of up to 25 runs. The methods take turns, and a further round is only begun if it should
   end within a second of the start, so large data gets one run each.
+- Each method's parity is checked in the first round, and a later round may give the fastest time.
 - If the printed matrix is the given one, the direct method is timed once, and shown in both rows.
 - `--size` can be up to 1T, and `--tries` up to a billion.

@@ -28,7 +28,9 @@ input. Entries are decimal or `0x` hexadecimal, between spaces or commas, and `#
 **Scaling changes the parity.** The scaled code repairs the same losses, but you have to decode with
 the printed matrix. For a code that's already in use, or a decoding matrix, pass `--scale off`.
 
-The exit code is 2 for a bad option or matrix, and 3 if the output couldn't be written.
+The exit code is 2 for a bad option or matrix, and 3 if the output couldn't be written. It's 1 if a
+bug in the search gave an answer that the checks refused. The output is then the direct method on
+your own matrix, which is right but isn't shortened.
 
 ## The schedule
     $ printf '1 1 1\n1 2 3\n' | out/xorsched --bits 3 --size 0
@@ -77,27 +79,51 @@ writes each output just once. It can then beat a schedule that has fewer XORs bu
 mostly on small codes. Go by the column that's like your encoder.
 
 ## What's proved, and what isn't
-**Proved:** the symbolic check can be trusted. If a schedule passes it, then for any data, and
-whatever its parity and scratch buffers held before, it computes exactly the bit matrix. It never
-writes to the data, uses only the buffers that it declares, and has no step that overwrites one of
-its own sources before reading it. It's also proved that the optimizer returns no schedule without
-the first three checks below.
+The rules are numbered as in NOTES.md. src/rules.stet, src/losses.stet and src/encoding.stet state
+them in terms of multiplying in the field, and call none of the program's code.
 
-**Checked on every run,** with a panic if one fails, since the search itself isn't proved:
-- The schedule passes the symbolic check, against the bits of the scaled matrix.
-- It has no more XORs than the direct method, on the given matrix and on the scaled one.
-- It has no more scratch buffers than allowed.
-- Each temporary is still in its buffer when another temporary reads it. Overwriting anything else
-  that the parity depends on would fail the symbolic check.
-- Each timed method gives the right parity for all the random data.
+**Proved,** for any matrix and options, of the matrix, factors and schedule that are handed over to
+be printed:
+1. The schedule gives that matrix's parity, for any data, and whatever its parity and scratch
+   buffers held before.
+2. It has no more XORs than the direct method, on the given matrix and on the scaled one.
+3. It uses no more scratch buffers than allowed.
+4. It never writes to the data, and no step overwrites one of its own sources before reading it.
+   Overwriting anything else that the parity depends on would break rule 1.
+5. The matrix is the given one times the factors, which are nonzero elements, and it repairs exactly
+   the same losses of data and parity shards. `--scale rows` leaves the columns' factors at 1, and
+   `--scale off` leaves the matrix as it is.
 
-**Only tested:** that those checks pass, the field's arithmetic, the expansion into bits, the
-counting of XORs, that the printed matrix is the given one times the printed factors, and the
-printed text. A separate model reads that text for generated matrices, and follows it an XOR at a
-time. Schedules are short, but not always the shortest.
+Those hold because **the search's answer is checked on every run,** and replaced by the direct
+method if it fails. The checks and the direct method are what's proved, along with the field's
+multiplication, the expansion into bits and the counting of XORs. The symbolic check is also proved
+to refuse no right schedule, and a refused answer never ends with exit code 0.
 
-The search is tuned, and the tests keep plain versions of its scaling, reuse, pairs and ordering. On
-generated matrices and real codes, those have to give the very same schedules.
+Two stages of the tuned search are proved too. Scaling gives only allowed factors, and the entries
+that those make. Reusing outputs keeps each row's value, and reads only outputs that are finished.
+
+For the speeds (rule 6), it's proved that the parity checker passes only memory in which every word
+of parity is right, and that the benchmark is given the schedule that was printed. Each method's
+first run in each column goes through that checker, with a panic if it fails. Later rounds repeat
+those runs on the same data, and aren't checked.
+
+**Where the proofs stop.** They're about calls that return. A panic inside the search, such as an
+index out of range or a temporary that has lost its buffer, still ends the command with no schedule.
+They start after the options and the matrix are read, and end before the text is written.
+
+**Only tested:**
+- That the search's answer passes the checks, and is shorter than the direct method. Its packed
+  bits, pairs, ordering and buffers have no proofs of their own. The tests keep plain versions of
+  its scaling, reuse, pairs and ordering, which have to give the very same schedules. Schedules are
+  short, but not always the shortest.
+- Reading the input, and the printed text. Two separate models read that text and follow it an XOR
+  at a time: src/reader.tests on generated matrices, and test/model.py on ones of up to 56 by 200
+  shards. Both take fields of 1 to 32 bits, with any irreducible polynomial.
+- That reducible polynomials are refused, and finding inverses. No proof relies on those, since each
+  factor's inverse is checked on every run.
+- The engine that runs a schedule, that each speed is in the row and column of its own run, and
+  that no speeds are shown after wrong parity.
+- That one to four cores give the same schedule.
 
 ## How long it takes
 On four cores, with `test/load.py`:
