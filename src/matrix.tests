@@ -4,6 +4,8 @@ import ./samples { Sample }
 fn parse_bytes(text: Str) -> Matrix { parse(text, Field.standard(8)) }
 
 expect parse_bytes("# a code\n1, 0x1D\r\n\n 255\t0 # last").rows == [[1, 29], [255, 0]]
+expect parse_bytes("1 1 1\r1 2 3\r").rows == [[1, 1, 1], [1, 2, 3]]
+expect parse_bytes("1 1 # P\r1 2 # Q").rows == [[1, 1], [1, 2]]
 expect parse_bytes("# nothing\n") fails :empty
 expect parse_bytes("1 2\n\n3") fails :uneven(3, 1, 2)
 expect parse_bytes("1 256") fails :outside_field(1, 2, 255)
