@@ -1,4 +1,4 @@
-import random
+import random { Rng }
 import ./samples { Sample }
 
 fn parse_bytes(text: Str) -> Matrix { parse(text, Field.standard(8)) }
@@ -11,6 +11,44 @@ expect parse_bytes("1 2\n\n3") fails :uneven(3, 1, 2)
 expect parse_bytes("1 256") fails :outside_field(1, 2, 255)
 expect parse_bytes("1\n-1") fails :not_a_number(2, 1)
 expect parse_bytes("0x") fails :not_a_number(1, 1)
+
+fn one_of(choices: [Str], edit rng: Rng) -> Text { choices[rng.below(choices.size)] }
+
+fn spelled(entry: u32, edit rng: Rng) -> Text {
+  hex = entry.hex(1)
+  one_of(["{entry}", "00{entry}", "0x{hex}", "0X{hex.upper_ascii()}"], edit rng)
+}
+
+// Ends each row in any of the ways that a file might, with comments and blank lines among them.
+fn file_of(rows: [Text], edit rng: Rng) -> Text {
+  var text = one_of(["", "\u{feff}"], edit rng)
+  for row in rows {
+    for line in [
+      one_of(["", " \t", "# 1, 2"], edit rng),
+      row + one_of(["", "#", " # 3"], edit rng),
+    ] {
+      text.add(line + one_of(["\n", "\r\n", "\r"], edit rng))
+    }
+  }
+
+  if rng.chance(0.5) { text.trim_end() } else { text }
+}
+
+test "a matrix is read back as it was, however it's laid out" (sample: Sample, seed: u32) {
+  matrix = sample.matrix()
+  var rng = random.new(seed)
+  rows = matrix.rows.map(row => {
+    separator = one_of([" ", "\t", "  ", ",", ", ", " ,"], edit rng)
+    row.map(entry => spelled(entry, edit rng)).join(separator) + one_of(["", ","], edit rng)
+  })
+
+  expect parse(file_of(rows, edit rng), matrix.field) == matrix
+}
+
+test "a mistake is reported with the line that an editor shows" {
+  end = each("\n", "\r\n", "\r")
+  expect parse_bytes(["# a code", "1 2", "", "3 x"].join(end)) fails :not_a_number(4, 2)
+}
 
 test "an expansion worked by hand" {
   // In GF(8), 3 times 1, x and x^2 gives 011, 110 and 111.
