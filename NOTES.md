@@ -28,6 +28,7 @@
 6. The speeds that I'm shown are of runs that did the same job and got the same parity.
 
 ## Other rules
+- A line of the matrix ends in LF, CR LF or CR.
 - The best schedule has the fewest XORs, then the fewest scratch buffers, then the fewest steps.
   The given matrix is always tried too, and is kept unless a scaling does better.
 - The same matrix and options give the same schedule, on any number of cores.

@@ -33,10 +33,11 @@ pub fn parse_number(word: Str) -> Int? {
   word.parse_digits(10)
 }
 
-// Reads a row from each line. Spaces or commas separate the entries, and # starts a comment.
+// Reads a row from each line, which ends in LF, CR LF or CR. Spaces or commas separate the entries,
+// and # starts a comment.
 pub fn parse(text: Str, field: Field) -> Matrix {
   var rows = List<List<u32>>()
-  for index, line in text.trim_prefix("\u{feff}").lines() {
+  for index, line in text.replace("\r\n", "\n").replace("\r", "\n").lines() {
     row = parse_row(line.cut('#').0, index + 1, field)
     if row.is_empty() { continue }
     if rows.first() is some(first) and first.size != row.size {
