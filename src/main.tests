@@ -69,6 +69,13 @@ test "the speeds follow the schedule, unless there's no data to run on" with sce
   })
 }
 
+test "a blank cell doesn't move the entries after it to other shards" with scenarios {
+  with_tool(() => {
+    expect run_command("--size 0", input: "1,,3\n,5,6")
+      == refused("line 1: entry 2 is empty, and a zero has to be written as 0")
+  })
+}
+
 test "bad input is refused with the reason" with scenarios {
   with_tool(() => {
     expect run_command("x") == refused("\"x\": no such file or folder")
