@@ -45,6 +45,27 @@ test "a matrix is read back as it was, however it's laid out" (sample: Sample, s
   expect parse(file_of(rows, edit rng), matrix.field) == matrix
 }
 
+// There are at least two columns, since a row of one blank cell is just a blank line.
+test "a table with blank cells is refused, or each entry keeps its row and column" (seed: u32) {
+  var rng = random.new(seed)
+  (rows, columns) = (rng.between(1, 3), rng.between(2, 4))
+  cells = List.filled_by(rows, _ => List.filled_by(columns, _ => {
+    one_of(["", " ", "{rng.below(256)}", " {rng.below(256)} "], edit rng)
+  }))
+
+  matrix = parse_bytes(file_of(cells.map(row => row.join(",")), edit rng)) catch _ {
+    expect cells.any(row => row.any(cell => cell.is_blank()))
+    return
+  }
+
+  expect matrix.rows.size == rows
+  for i, row in cells {
+    for j, cell in row {
+      expect matrix.rows[i].get(j).map(entry => Int(entry)) == cell.trim().to_int()
+    }
+  }
+}
+
 test "a mistake is reported with the line that an editor shows" {
   end = each("\n", "\r\n", "\r")
   expect parse_bytes(["# a code", "1 2", "", "3 x"].join(end)) fails :not_a_number(4, 2)
