@@ -29,6 +29,8 @@
 
 ## Other rules
 - A line of the matrix ends in LF, CR LF or CR.
+- Each comma has to follow an entry, so a blank cell is refused, though a row may end in a comma.
+  Any run of spaces and tabs is one gap, so a blank cell between tabs can't be noticed.
 - The best schedule has the fewest XORs, then the fewest scratch buffers, then the fewest steps.
   The given matrix is always tried too, and is kept unless a scaling does better.
 - The same matrix and options give the same schedule, on any number of cores.

@@ -10,6 +10,7 @@ pub data Matrix { field: Field, columns: Size, rows: List<List<u32>> }
 
 pub type BadMatrix =
   | empty
+  | blank_entry(line: Int, column: Int)
   | not_a_number(line: Int, column: Int)
   | outside_field(line: Int, column: Int, largest: Int)
   | uneven(line: Int, found: Size, expected: Size)
@@ -18,6 +19,8 @@ pub BadMatrix is Shown {
   fn text(self) -> LogLine {
     match self {
       :empty => "the matrix has no rows"
+      :blank_entry(line, column) =>
+        "line {line}: entry {column} is empty, and a zero has to be written as 0"
       :not_a_number(line, column) => "line {line}: entry {column} isn't a number such as 29 or 0x1d"
       :outside_field(line, column, largest) =>
         "line {line}: entry {column} is above {largest}, the field's largest element"
@@ -53,16 +56,23 @@ pub fn parse(text: Str, field: Field) -> Matrix {
 
 fn parse_row(text: Str, line: Int, field: Field) -> List<u32> {
   var row = List<u32>()
-  for word in text.replace(",", " ").words() {
-    number = parse_number(word) else fail BadMatrix.not_a_number(line, row.size + 1)
-    if number >= field.order() {
-      fail BadMatrix.outside_field(line, row.size + 1, field.order() - 1)
-    }
-
-    row.push(u32(number))
+  cells = text.split(',').list()
+  for index, cell in cells {
+    // A row may end in a comma, but skipping any other blank would move the entries after it.
+    if cell.is_blank() and index < cells.size - 1 { fail BadMatrix.blank_entry(line, row.size + 1) }
+    for word in cell.words() { row.push(parse_entry(word, line, row.size + 1, field)) }
   }
 
   row
+}
+
+fn parse_entry(word: Str, line: Int, column: Int, field: Field) -> u32 {
+  number = parse_number(word) else fail BadMatrix.not_a_number(line, column)
+  if number >= field.order() {
+    fail BadMatrix.outside_field(line, column, field.order() - 1)
+  }
+
+  u32(number)
 }
 
 // A matrix over GF(2). Each row lists the columns in which it has a one, in ascending order.
