@@ -88,6 +88,12 @@ fn race(
   edit rng: Rng,
   timed: fn(edit Memory, Program, Passes) -> Int,
 ) {
+  // Each time that counts has had a check of its own, which passed.
+  claim before Times.record(_, _, _) {
+    last Memory.take_parity returned true
+      and Memory.take_parity.calls.size == Times.record.calls.size + 1
+  }
+
   started = Clock.monotonic()
   for round in 1..=most_rounds {
     for edit method in methods {

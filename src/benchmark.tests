@@ -57,10 +57,10 @@ test "the fastest of the rounds is shown, whichever that is" {
 }
 
 // The run before has just worked out the same parity, so this also needs that to have been wiped.
-test "no speeds are shown if any method, in either way, skips its work" {
+test "no speeds are shown if any run, in any round, skips its work" {
   (freedom, runs_in_round) = each((Freedom.both, 6), (Freedom.off, 4))
   (given, found) = solved(freedom)
-  for skipped in 0..runs_in_round {
+  for skipped in 0..25 * runs_in_round {
     var runs = 0
     expect measure_with(given, found, 1, 0, (edit memory, program, passes) => {
       runs += 1
