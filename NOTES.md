@@ -41,6 +41,5 @@
   alone, and the parity takes memory on top of that. A speed is data bytes per second, in the
   fastest of up to 25 runs. The methods take turns, and a further round is only begun if it should
   end within a second of the start, so large data gets one run each.
-- Each method's parity is checked in the first round, and a later round may give the fastest time.
 - If the printed matrix is the given one, the direct method is timed once, and shown in both rows.
 - `--size` can be up to 1T, and `--tries` up to a billion.

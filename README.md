@@ -103,9 +103,9 @@ Two stages of the tuned search are proved too. Scaling gives only allowed factor
 that those make. Reusing outputs keeps each row's value, and reads only outputs that are finished.
 
 For the speeds (rule 6), it's proved that the parity checker passes only memory in which every word
-of parity is right, and that the benchmark is given the schedule that was printed. Each method's
-first run in each column goes through that checker, with a panic if it fails. Later rounds repeat
-those runs on the same data, and aren't checked.
+of parity is right, that no time counts until a check of its own has passed, and that the benchmark
+is given the schedule that was printed. So **the parity is checked on every timed run,** with a
+panic if it's wrong.
 
 **Where the proofs stop.** They're about calls that return. A panic inside the search, such as an
 index out of range or a temporary that has lost its buffer, still ends the command with no schedule.
@@ -121,8 +121,9 @@ They start after the options and the matrix are read, and end before the text is
   shards. Both take fields of 1 to 32 bits, with any irreducible polynomial.
 - That reducible polynomials are refused, and finding inverses. No proof relies on those, since each
   factor's inverse is checked on every run.
-- The engine that runs a schedule, that each speed is in the row and column of its own run, and
-  that no speeds are shown after wrong parity.
+- The engine that runs a schedule, and that it leaves the data alone. That the parity is wiped
+  between runs and checked against the right matrix, that each speed is in the row and column of its
+  own run, and that no speeds are shown after wrong parity.
 - That one to four cores give the same schedule.
 
 ## How long it takes

@@ -81,7 +81,7 @@ fn measure_with(
 }
 
 // They take turns, so that a busy moment on the machine doesn't fall on just one. All the parity
-// of each one's first run is checked, and nothing else is running while one is timed.
+// of each run is checked, and nothing else is running while one is timed.
 fn race(
   edit methods: [Method],
   edit memory: Memory,
@@ -96,10 +96,17 @@ fn race(
 
   started = Clock.monotonic()
   for round in 1..=most_rounds {
+    invariant Memory.take_parity.calls.size == Times.record.calls.size
+
     for edit method in methods {
+      invariant Memory.take_parity.calls.size == Times.record.calls.size
+
       for passes in Passes.all {
-        method.fastest.record(passes, timed(edit memory, method.program, passes))
-        if round == 1 and not memory.take_parity(method.bits, edit rng) { fail WrongParity {} }
+        invariant Memory.take_parity.calls.size == Times.record.calls.size
+
+        nanos = timed(edit memory, method.program, passes)
+        if not memory.take_parity(method.bits, edit rng) { fail WrongParity {} }
+        method.fastest.record(passes, nanos)
       }
     }
 

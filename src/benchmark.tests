@@ -69,15 +69,6 @@ test "no speeds are shown if any run, in any round, skips its work" {
   }
 }
 
-test "a later run that skips its work isn't shown as the fastest" {
-  (given, found) = solved(:both)
-  var runs = 0
-  expect measure_with(given, found, 1, 0, (edit memory, program, passes) => {
-    runs += 1
-    if runs == 12 { 1 } else { counted_run(edit memory, program, passes) }
-  }) fails WrongParity {}
-}
-
 test "no speeds are shown for a schedule that does another job" {
   (given, found) = solved(:both)
   unscaled = Solution { ..found, plan: schedule.direct(given.to_bits()) }
