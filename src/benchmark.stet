@@ -30,6 +30,9 @@ type WrongParity {}
 
 // The data is rounded up to whole stripes.
 pub fn measure(given: Matrix, found: Solution, bytes: DataSize, seed: u64) -> Speeds {
+  // It only returns speeds if the race passed all its checks.
+  claim race returned _
+
   measure_with(given, found, bytes, seed, timed_run) catch _ {
     panic("a run on random data gave the wrong parity")
   }

@@ -23,6 +23,21 @@ fn counted_run(edit memory: Memory, program: Program, passes: Passes) -> Int {
   if passes is :per_xor { program.xors } else { program.sources }
 }
 
+type SmallSize = Int where 1 <= it <= 1 << 20
+
+// A speed is those bytes over a time, so running on fewer would make it look too high.
+test "each run is on as many bytes as are shown" (bytes: SmallSize) {
+  (given, found) = solved(:both)
+  var sizes = Set<Int>()
+  speeds = measure_with(given, found, bytes, 0, (edit memory, program, passes) => {
+    sizes.add(memory.stripes * 12 * 384)
+    _ = tasks.sleep(1s)  // One round is enough.
+    counted_run(edit memory, program, passes)
+  })
+
+  expect sizes == Set.of([speeds.bytes]) and bytes <= speeds.bytes < bytes + 12 * 384
+}
+
 fn direct_times(matrix: Matrix) -> Times {
   bits = matrix.to_bits()
   Times { by_xor: bits.direct_xors(), by_step: bits.rows.sum(row => row.size) }

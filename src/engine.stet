@@ -11,7 +11,13 @@ pub const packet_bytes = 8 * packet_words
 
 // The scratch packets come first, and then each stripe's inputs and outputs. The outputs and the
 // scratch hold noise before a run that's checked, so that it can't pass on an earlier one's work.
-pub type Memory { inputs: Size, outputs: Size, scratch: Size, stripes: Size, words: List<u64> }
+pub type Memory {
+  inputs: Size,
+  outputs: Size,
+  scratch: Size,
+  pub readonly stripes: Size,
+  words: List<u64>,
+}
 
 // About how much a core takes at a time, when it fills or checks the memory.
 const batch_words = 1 << 19

@@ -46,6 +46,19 @@ test "a run gives the plain version's parity, and leaves the data alone" (sample
   }
 }
 
+test "a check leaves nothing of the run in the scratch or the outputs" {
+  given = samples.cauchy(4, 3, 2)
+  found = optimizer.optimize(given, Search { scratch: 2, freedom: :off, tries: 1, seed: 0 })
+  expect found.fault is none and found.plan.scratch > 0
+  var rng = random.new(1)
+  var memory = Memory.random(found.plan, 2, edit rng)
+  memory.run(memory.compile(found.plan), :per_step)
+  ran = memory.words
+  expect memory.take_parity(given.to_bits(), edit rng)
+  changed = List.filled_by(ran.size, n => memory.words[n] != ran[n]).count(is_new => is_new)
+  expect changed == (found.plan.scratch + 2 * found.plan.outputs) * packet_words
+}
+
 test "one wrong bit at the very end is noticed" {
   bits = samples.cauchy(4, 3, 2).to_bits()
   plan = schedule.direct(bits)
@@ -59,8 +72,10 @@ test "one wrong bit at the very end is noticed" {
   expect memory.take_parity(bits, edit rng) and not spoiled.take_parity(bits, edit rng)
 }
 
+// Any schedule would give the right parity for data of zeros.
 test "the data is random throughout" {
   var rng = random.new(1)
-  memory = Memory.random(schedule.direct(samples.cauchy(4, 3, 2).to_bits()), 3, edit rng)
+  stripes = each(3, batch_words / (20 * packet_words) + 3)
+  memory = Memory.random(schedule.direct(samples.cauchy(4, 3, 2).to_bits()), stripes, edit rng)
   expect Set.of(memory.words).size == memory.words.size
 }
