@@ -33,6 +33,21 @@ test "every standard polynomial makes a field" {
   }
 }
 
+// Another irreducible one would pass every check, but give parity that Jerasure can't decode.
+test "the standard polynomials are Jerasure's" {
+  // In octal, as its galois.c has them. That leaves out the top bit for 1 and for 32 bits.
+  octal = """
+    1 7 13 23 45 103 211 435 1021 2011 4005 10123 20033 42103 100003 210013 400011 1000201 2000047
+    4000011 10000005 20000003 40000041 100000207 200000011 400000107 1000000047 2000000011
+    4000000005 10040000007 20000000011 20000007
+    """
+  words = octal.words().list()
+  for width in 1..=32 {
+    listed = words[width - 1].parse_digits(8) else panic("it's octal")
+    expect Field.standard(width).polynomial == u64(listed | (1 << width))
+  }
+}
+
 fn makes_a_field(width: Width, polynomial: Int) -> Bool {
   _ = Field.with_polynomial(width, u64(polynomial)) catch _ { return false }
   true

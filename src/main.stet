@@ -108,6 +108,7 @@ fn report_error(exit_code: u8, message: Str) -> u8 {
 
 fn main() -> u8 {
   claim if result == 0 { run never failed }
+  claim if run failed :search_failed(_) { result == 1 }
 
   options = cli.read<Options>("xorsched") catch e { return cli.report(e) }
   run(options) catch failure {

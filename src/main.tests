@@ -22,6 +22,17 @@ test "the matrix can come from a file or from standard input" with scenarios {
   })
 }
 
+// A thorough run also damages this file, which has every part of the format.
+test "a file with comments, commas and hexadecimal is read" with scenarios {
+  input = "\u{feff}# RAID 6\r\n1, 1, 1,\r\n\n0x01\t0X2 4 # Q\r"
+  with_tool(() => {
+    ran = run_command("-p 0x11d -s 2 --scale off -t 1 --size 1", input: input)
+    expect ran.exit_code == 0
+    expect reader.section(ran.stdout, "Matrix").map(line => reader.numbers(line))
+      == [[1, 1, 1], [1, 2, 4]]
+  })
+}
+
 fn expect_rules(matrix: Matrix, scratch: Size, scale: Freedom, seed: u32) {
   (width, polynomial) = (matrix.field.width, Int(matrix.field.polynomial))
   given = matrix.rows.map(row => row.map(element => Int(element)))

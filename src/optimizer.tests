@@ -33,6 +33,11 @@ test "a matrix that can't be improved is left as it is" {
   expect found.plan == schedule.direct(given.to_bits())
 }
 
+test "the default is 255 tries for a small matrix, and 3 for a large one" {
+  expect default_tries(samples.cauchy(8, 10, 4)) == 255
+  expect default_tries(samples.cauchy(8, 128, 128)) == 3
+}
+
 // The whole search from the plain parts, with a schedule made for every circuit.
 fn plain_search(given: Matrix, search: Search) -> Solution {
   var found = List<Solution>()

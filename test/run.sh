@@ -22,6 +22,7 @@ printf '1 1\n1 2\n' > in
 expect_exit 0 "$PROGRAM" --bits 2 in
 expect_text out 'Matrix over GF(2^2), polynomial 0x7'
 expect_text out 'GB/s'
+expect_text out 'on 1,049,088 random bytes'  # The default of 1M, in whole stripes.
 
 expect_exit 2 "$PROGRAM" missing
 expect_text err 'no such file or folder'
