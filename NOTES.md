@@ -1,6 +1,11 @@
 # Notes
 
 ## Open questions
+- **Should scaling have to beat all that `--scale off` would find?** The given matrix gets just one
+  try, so the default can change the parity and still take more XORs. The 3 by 32 matrix whose
+  entries are 2^(i * j) in GF(2^8) takes 815 scaled, and 809 with `--scale off`. Giving the given
+  matrix every try would take up to twice as long, and would change the matrix that a seed gives in
+  such cases, which somebody's stored parity may depend on.
 - **What is "the direct method" once the matrix has been scaled?** It could be the direct method on
   the given matrix or on the printed one. A schedule has to be within both.
 - **Which scalings are "equivalent"?** Multiplying rows and columns by nonzero elements, which keeps
@@ -32,7 +37,7 @@
 - Each comma has to follow an entry, so a blank cell is refused, though a row may end in a comma.
   Any run of spaces and tabs is one gap, so a blank cell between tabs can't be noticed.
 - The best schedule has the fewest XORs, then the fewest scratch buffers, then the fewest steps.
-  The given matrix is always tried too, and is kept unless a scaling does better.
+  The given matrix gets one extra try, and is kept unless a scaling does better than that.
 - The same matrix and options give the same schedule, on any number of cores.
 - Parity buffers hold partial sums along the way, and don't count as scratch.
 - Any irreducible polynomial is accepted, primitive or not. Whether the matrix makes a good code

@@ -27,10 +27,12 @@ input. Entries are decimal or `0x` hexadecimal, between spaces or commas, and `#
 
 **Scaling changes the parity.** The scaled code repairs the same losses, but you have to decode with
 the printed matrix. For a code that's already in use, or a decoding matrix, pass `--scale off`.
+That's also worth trying on a matrix that's already sparse, where it can save a few more XORs.
 
 The exit code is 2 for a bad option or matrix, and 3 if the output couldn't be written. It's 1 if a
 bug in the search gave an answer that the checks refused. The output is then the direct method on
-your own matrix, which is right but isn't shortened.
+your own matrix, which is right but isn't shortened. It's 101 for a panic, and 102 if the system
+refuses the memory. If that's for too large a `--size`, the schedule has been printed by then.
 
 ## The schedule
     $ printf '1 1 1\n1 2 3\n' | out/xorsched --bits 3 --size 0
@@ -104,8 +106,8 @@ that those make. Reusing outputs keeps each row's value, and reads only outputs 
 
 For the speeds (rule 6), it's proved that the parity checker passes only memory in which every word
 of parity is right, that no time counts until a check of its own has passed, and that the benchmark
-is given the schedule that was printed. So **the parity is checked on every timed run,** with a
-panic if it's wrong.
+is given the schedule that was printed. **The parity is checked on every timed run,** with a panic
+if it's wrong.
 
 **Where the proofs stop.** They're about calls that return. A panic inside the search, such as an
 index out of range or a temporary that has lost its buffer, still ends the command with no schedule.
@@ -116,14 +118,15 @@ They start after the options and the matrix are read, and end before the text is
   bits, pairs, ordering and buffers have no proofs of their own. The tests keep plain versions of
   its scaling, reuse, pairs and ordering, which have to give the very same schedules. Schedules are
   short, but not always the shortest.
-- Reading the input, and the printed text. Two separate models read that text and follow it an XOR
-  at a time: src/reader.tests on generated matrices, and test/model.py on ones of up to 56 by 200
-  shards. Both take fields of 1 to 32 bits, with any irreducible polynomial.
-- That reducible polynomials are refused, and finding inverses. No proof relies on those, since each
-  factor's inverse is checked on every run.
-- The engine that runs a schedule, and that it leaves the data alone. That the parity is wiped
-  between runs and checked against the right matrix, that each speed is in the row and column of its
-  own run, and that no speeds are shown after wrong parity.
+- Reading the input. Generated matrices are written in many layouts, and have to be read back.
+- The printed text. Two separate models read it and follow it an XOR at a time: src/reader.tests on
+  generated matrices, and test/model.py on ones of up to 56 by 200 shards. Both take fields of 1 to
+  32 bits, with any irreducible polynomial.
+- That the default polynomials are Jerasure's, that reducible ones are refused, and finding
+  inverses. No proof relies on those, since each factor's inverse is checked on every run.
+- The engine that runs a schedule, and that the data is random, is left alone and is as large as is
+  shown. That the parity is checked after each run, against the right matrix, and is then wiped.
+  That each speed is in the row and column of its own run.
 - That one to four cores give the same schedule.
 
 ## How long it takes

@@ -127,7 +127,7 @@ fn best_of_all(given: Matrix, search: Search) -> Proposal {
   Proposal { scaling: found.scaling, plan }
 }
 
-// Try 0 is an extra one that leaves the matrix as it is, so that scaling can't make things worse.
+// Try 0 is an extra one that leaves the matrix as it is, so a scaling has to beat that one try.
 fn try_once(given: Matrix, scaler: Scaler, search: Search, index: Int, edit best: Candidate?) {
   var rng = random.stream(search.seed, index)
   scaled = if index == 0 { scaler.unscaled() } else { scaler.sparse_scaling(edit rng) }
