@@ -102,11 +102,7 @@ fn race(
     invariant Memory.take_parity.calls.size == Times.record.calls.size
 
     for edit method in methods {
-      invariant Memory.take_parity.calls.size == Times.record.calls.size
-
       for passes in Passes.all {
-        invariant Memory.take_parity.calls.size == Times.record.calls.size
-
         nanos = timed(edit memory, method.program, passes)
         if not memory.take_parity(method.bits, edit rng) { fail WrongParity {} }
         method.fastest.record(passes, nanos)
