@@ -61,6 +61,13 @@ test "the pairs of wide, sparse and tall matrices are the plain version's" {
   expect_plain_pairs(BitMatrix { columns, rows: picked }, 1)
 }
 
+// A count needs one more bit at each power of two.
+test "the pairs are the plain version's when a count just fits its bits, and when it just doesn't" {
+  rows = (1 << each(2..=9)) - each(1, 0)
+  shared: List<Size> = [0, 1, 2]
+  expect_plain_pairs(BitMatrix { columns: 3, rows: List.filled(rows, shared) }, 1)
+}
+
 // Empty rows make lists the smaller form, as soon as the values fill a block.
 test "the pairs are the plain version's when the rows are kept as lists" (
   sample: Sample,
