@@ -1,26 +1,7 @@
 # Notes
 
 ## Open questions
-- **Should scaling have to beat all that `--scale off` would find?** The given matrix gets just one
-  try, so the default can change the parity and still take more XORs. The 3 by 32 matrix whose
-  entries are 2^(i * j) in GF(2^8) takes 815 scaled, and 809 with `--scale off`. Giving the given
-  matrix every try would take up to twice as long, and would change the matrix that a seed gives in
-  such cases, which somebody's stored parity may depend on.
-- **What is "the direct method" once the matrix has been scaled?** It could be the direct method on
-  the given matrix or on the printed one. A schedule has to be within both.
-- **Which scalings are "equivalent"?** Multiplying rows and columns by nonzero elements, which keeps
-  the set of losses that a code can repair. It changes the parity that's stored, so it can be
-  turned off for a code that's already in use, or for a decoding matrix.
-- **Few scratch buffers, or few steps?** The spec asks for few buffers, so a schedule leaves spare
-  ones unused. Using all 16 would take fewer steps, and with a pass per step, the first example in
-  README.md would run about a quarter faster.
-- **Does `--size` mean that much data in memory?** It's taken to, so a large size shows the speed
-  from memory, with one method running at a time. Those runs are most of the time and memory of a
-  command with `--size 1G`. Making the data a piece at a time, on every core, would need far less of
-  both, but would show the speed from a cache, with the cores competing.
-- **Should a panic inside the search still give a schedule?** An answer that fails the checks does,
-  but a panic doesn't. Running the tries in `tasks.isolated` would catch one, and made the search 6%
-  to 25% slower, so it's left out.
+None.
 
 ## Rules that must always hold
 1. The schedule gives me exactly the parity of the printed matrix, whatever my data is, and whatever
@@ -31,13 +12,23 @@
 5. The printed matrix repairs the same losses as mine: it's mine, with its rows and columns
    multiplied by the nonzero factors that are printed beside it.
 6. The speeds that I'm shown are of runs that did the same job and got the same parity.
+7. A repair gives back exactly what each wanted shard held under my code, whatever my data was, and
+   whatever its buffers and the scratch held before.
+8. It never writes to a surviving shard, and never touches a lost shard that I didn't want, or a
+   survivor that `reads` doesn't list.
+9. I'm told that a shard can't be rebuilt only if the survivors really don't determine it.
+
+Rules 1 to 4 and 6 hold for a repair too, with the shards that it reads as the data, and those that
+it rebuilds as the parity. Its matrix is never scaled.
 
 ## Other rules
 - A line of the matrix ends in LF, CR LF or CR.
 - Each comma has to follow an entry, so a blank cell is refused, though a row may end in a comma.
   Any run of spaces and tabs is one gap, so a blank cell between tabs can't be noticed.
 - The best schedule has the fewest XORs, then the fewest scratch buffers, then the fewest steps.
-  The given matrix gets one extra try, and is kept unless a scaling does better than that.
+  The given matrix gets one extra try, and is kept unless a scaling does better than that. So
+  scaling can take more XORs than `--scale off`.
+- A schedule leaves spare scratch buffers unused, even where using them would take fewer steps.
 - The same matrix and options give the same schedule, on any number of cores.
 - Parity buffers hold partial sums along the way, and don't count as scratch.
 - Any irreducible polynomial is accepted, primitive or not. Whether the matrix makes a good code
@@ -48,3 +39,15 @@
   end within a second of the start, so large data gets one run each.
 - If the printed matrix is the given one, the direct method is timed once, and shown in both rows.
 - `--size` can be up to 1T, and `--tries` up to a billion.
+
+## Other rules of a repair
+- A shard is written just as it's printed, so `D1`, `d01`, a space and a spare comma are refused.
+- A second `--lost` or `--want` adds to the first, so that no lost shard is taken for a survivor.
+- `--want` without `--lost` is refused.
+- Where any choice will do, the surviving parity shards are taken from p0 up, leaving out each that
+  tells nothing new about the lost data, and then each that no wanted shard needs.
+- Each choice that's searched gets the default tries of its own matrix. If the checks refuse the
+  search's answer for any of them, the output is that choice's direct method, with exit code 1.
+- A saved output may have any of the matrix's line ends, and comments and blank lines. Its factors
+  and steps aren't read. It's refused if it has no Scaling section, as it may then be the rest of a
+  repair's output, or if it has a second matrix, as either might be the code.
