@@ -2,9 +2,9 @@
 import ./encoding { entry_sources, sources }
 import ./field { Field, doubling_commutes, is_element, one_is_neutral, product }
 
+// Only the matrix of a repair that reads nothing has no columns.
 pub data Matrix { field: Field, columns: Size, rows: List<List<u32>> }
-  where columns > 0
-    and rows.size > 0
+  where rows.size > 0
     and rows.all(row => row.size == columns)
     and rows.all(row => row.all(entry => u64(entry) >> field.width == 0))
 

@@ -37,7 +37,7 @@ const reuse_limits: List<Percent> = [100, 85, 0]
 // As many as take well under a second, unless the matrix is large.
 pub fn default_tries(given: Matrix) -> Tries {
   bits = given.rows.size * given.columns * given.field.width * given.field.width
-  ((1 << 20) / bits).clamp(3, 255)
+  ((1 << 20) / max(bits, 1)).clamp(3, 255)
 }
 
 pub spec fn keeps_rules(found: Solution, given: Matrix, scratch: Int, freedom: Freedom) -> Bool {
@@ -55,6 +55,8 @@ pub spec fn keeps_rules(found: Solution, given: Matrix, scratch: Int, freedom: F
 pub fn optimize(given: Matrix, search: Search) -> Solution {
   claim keeps_rules(result, given, search.scratch, search.freedom)
 
+  // With nothing to read, all there is to do is to clear the outputs.
+  if given.columns == 0 { return direct(given, none) }
   decide(given, search, best_of_all(given, search))
 }
 
@@ -63,7 +65,7 @@ fn decide(given: Matrix, search: Search, take proposal: Proposal) -> Solution {
   claim keeps_rules(result, given, search.scratch, search.freedom)
   claim result.fault is not none or result.plan == (old proposal).plan
 
-  checked(given, search, proposal) catch fault { fall_back(given, fault) }
+  checked(given, search, proposal) catch fault { direct(given, fault) }
 }
 
 fn checked(given: Matrix, search: Search, take proposal: Proposal) -> Solution {
@@ -88,7 +90,7 @@ fn checked(given: Matrix, search: Search, take proposal: Proposal) -> Solution {
 }
 
 // The direct method on the given matrix, which is proved and so needs no check.
-fn fall_back(given: Matrix, fault: Fault) -> Solution {
+fn direct(given: Matrix, fault: Fault?) -> Solution {
   claim keeps_rules(result, given, 0, :off) and result.fault == fault
 
   (bits, scaling) = (given.to_bits(), Scaling.identity(given))

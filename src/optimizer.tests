@@ -33,6 +33,14 @@ test "a matrix that can't be improved is left as it is" {
   expect found.plan == schedule.direct(given.to_bits())
 }
 
+test "a matrix with no columns has its outputs cleared" {
+  given = Matrix { field: Field.standard(2), columns: 0, rows: [[]] }
+  search = Search { scratch: 4, freedom: :off, tries: default_tries(given), seed: 0 }
+  found = optimize(given, search)
+  expect found.fault is none
+  expect found.plan.steps == [Step { target: 0, sources: [] }, Step { target: 1, sources: [] }]
+}
+
 test "the default is 255 tries for a small matrix, and 3 for a large one" {
   expect default_tries(samples.cauchy(8, 10, 4)) == 255
   expect default_tries(samples.cauchy(8, 128, 128)) == 3
