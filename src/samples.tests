@@ -3,6 +3,7 @@ import random { Rng }
 import ./bit_table { BitTable }
 import ./field { Field, Width }
 import ./matrix { BitMatrix, Matrix }
+import ./shards { Request, Shard }
 
 pub fn cauchy(width: Width, data_shards: Size, parity_shards: Size) -> Matrix {
   field = Field.standard(width)
@@ -80,4 +81,19 @@ fn filled(field: Field, rows: Size, columns: Size, entries: Entries, edit rng: R
   })))
 
   Matrix { field, columns, rows: elements }
+}
+
+pub fn all_shards(code: Matrix) -> List<Shard> {
+  List.filled_by(code.columns, number => Shard.data(number))
+    + List.filled_by(code.rows.size, number => Shard.parity(number))
+}
+
+// Describes a loss of up to this many shards, for any code.
+pub data Damage { lost: Side, wanted: Side, seed: u32 }
+
+pub fn Damage.request(self, code: Matrix) -> Request {
+  var rng = random.new(@seed), all = all_shards(code)
+  rng.shuffle(edit all)
+  lost = all.first_items(@lost)
+  Request { lost: shards.in_order(lost), wanted: shards.in_order(lost.first_items(@wanted)) }
 }

@@ -32,6 +32,16 @@ pub fn Shard.is_in(self, code: Matrix) -> Bool {
 pub data Request { lost: List<Shard>, wanted: List<Shard> }
   where wanted.size > 0 and wanted.all(shard => lost.has(shard))
 
+pub fn Request.lost_data(self) -> List<Size> {
+  @lost.filter_map(shard => if shard is :data(number) { number } else { none })
+}
+
+pub fn Request.surviving_parity(self, code: Matrix) -> List<Size> {
+  List
+    .filled_by(code.rows.size, number => Size(number))
+    .filter(number => not @lost.has(:parity(number)))
+}
+
 pub data BadRequest { message: Text }
 
 // Takes each use of --lost and of --want. With no --want, every lost shard is wanted.
