@@ -6,20 +6,24 @@ import system
 import ./benchmark { DataSize }
 import ./field { Field, Width }
 import ./matrix { Matrix }
-import ./optimizer { Search, Tries }
+import ./optimizer { Search, Solution, Tries }
+import ./repair
 import ./report
 import ./scaling { Freedom }
+import ./shards
 
 // Turns an erasure code's matrix into a short sequence of buffer XORs.
 data Options {
-  file: cli.FileOrDash?,   // a row on each line, for each parity shard (default: standard input)
-  bits: Width = 8,         // the field is GF(2^W)
-  polynomial: Text?,       // the field's polynomial, such as 0x11b (default: Jerasure's)
-  scratch: Size = 16,      // use at most N scratch buffers
-  scale: Freedom = :both,  // scale rows and columns, just rows, or nothing
-  tries: Tries?,           // search N times (default: 3 to 255, by the matrix's size)
-  seed: u64 = 0,           // for the search's choices and the random data
-  size: Text = "1M",       // how much random data to run on, or 0 not to run
+  file: cli.FileOrDash?,  // a row on each line, for each parity shard (default: standard input)
+  bits: Width = 8,        // the field is GF(2^W)
+  polynomial: Text?,      // the field's polynomial, such as 0x11b (default: Jerasure's)
+  scratch: Size = 16,     // use at most N scratch buffers
+  scale: Freedom?,        // scale rows and columns (the default), just rows, or nothing
+  tries: Tries?,          // search N times (default: 3 to 255, by the matrix's size)
+  seed: u64 = 0,          // for the search's choices and the random data
+  size: Text = "1M",      // how much random data to run on, or 0 not to run
+  lost: List<Text>,       // rebuild these shards, such as d2,d5,p1, with no scaling
+  want: List<Text>,       // rebuild only these of the lost shards
 }
 
 Options is cli.Cli {
@@ -29,11 +33,13 @@ Options is cli.Cli {
   scratch as "-s --scratch N",
   scale as "--scale",
   tries as "-t --tries N",
-  size as "--size BYTES"
+  size as "--size BYTES",
+  lost as "--lost SHARDS",
+  want as "--want SHARDS"
 }
 
 // Each case holds the message for the user.
-type Failure = bad_input(Text) | write_failed(Text) | search_failed(Text)
+type Failure = bad_input(Text) | write_failed(Text) | search_failed(Text) | beyond_repair(Text)
 
 fn chosen_field(options: Options) -> Field {
   word = options.polynomial else return Field.standard(options.bits)
@@ -68,11 +74,20 @@ fn print(text: Str) {
 }
 
 fn run(options: Options) {
+  // A fault in the search doesn't pass for success.
+  claim if succeeds {
+    every optimizer.optimize(_, _) returned solution { solution.fault is none }
+  }
+
+  if options.lost.is_empty() { encode(options) } else { rebuild(options) }
+}
+
+fn encode(options: Options) {
   // What's printed keeps the rules, for the matrix that was read and the options that were given.
   claim before report.solution_text(matrix, shown, limit) {
     read_matrix returned matrix
       and limit == options.scratch
-      and optimizer.keeps_rules(shown, matrix, options.scratch, options.scale)
+      and optimizer.keeps_rules(shown, matrix, options.scratch, options.scale else :both)
   }
 
   // The speeds are of the schedule that was printed.
@@ -80,19 +95,47 @@ fn run(options: Options) {
     report.solution_text(matrix, timed, _) called
   }
 
-  // A fault in the search doesn't pass for success.
-  claim if succeeds {
-    every optimizer.optimize(_, _) returned solution { solution.fault is none }
-  }
-
+  if not options.want.is_empty() { fail Failure.bad_input("--want: it needs --lost") }
   size = chosen_size(options)
   given = read_matrix(options)
   tries = options.tries else optimizer.default_tries(given)
-  search = Search { scratch: options.scratch, freedom: options.scale, tries, seed: options.seed }
+  freedom = options.scale else :both
+  search = Search { scratch: options.scratch, freedom, tries, seed: options.seed }
   found = optimizer.optimize(given, search)
   print(report.solution_text(given, found, options.scratch))
-  if size is some(bytes) {
-    print("\n{report.speeds_text(benchmark.measure(given, found, bytes, options.seed))}")
+  finish(given, found, size, options.seed)
+}
+
+fn rebuild(options: Options) {
+  // The speeds are of the schedule that was printed.
+  claim before benchmark.measure(matrix, timed, _, _) {
+    last report.repair_text(shown, _) returned _
+      and shown.recipe.matrix == matrix
+      and shown.found == timed
+  }
+
+  if options.scale is some(:both | :rows) {
+    fail Failure.bad_input("--scale: a repair can't scale, as the parity is already stored")
+  }
+
+  size = chosen_size(options)
+  code = read_matrix(options)
+  request = shards.parse_request(code, options.lost, options.want) catch e {
+    fail Failure.bad_input(e.message)
+  }
+
+  planned = repair.plan(code, request, options.scratch, options.tries, options.seed) catch e {
+    fail Failure.beyond_repair("can't rebuild {shards.names(e.undetermined)}")
+  }
+
+  print(report.repair_text(planned, options.scratch))
+  finish(planned.recipe.matrix, planned.found, size, options.seed)
+}
+
+// Times the schedule that was printed, unless it reads nothing, and reports a fault in its search.
+fn finish(given: Matrix, found: Solution, size: DataSize?, seed: u64) {
+  if size is some(bytes) and given.columns > 0 {
+    print("\n{report.speeds_text(benchmark.measure(given, found, bytes, seed))}")
   }
 
   if found.fault is some(fault) {
@@ -116,6 +159,7 @@ fn main() -> u8 {
       :search_failed(message) => report_error(1, message)
       :bad_input(message) => report_error(2, message)
       :write_failed(message) => report_error(3, message)
+      :beyond_repair(message) => report_error(4, message)
     }
   }
 

@@ -3,17 +3,39 @@ import ./benchmark { Speeds, Times }
 import ./field { Width }
 import ./matrix { Matrix }
 import ./optimizer { Solution }
+import ./repair { Repair }
 import ./schedule { Schedule }
+import ./shards { Shard }
 
 pub fn solution_text(given: Matrix, found: Solution, scratch_limit: Size) -> Text {
-  plan = found.plan
   scaling = """
     Scaling (each entry is the given one times its row's factor and its column's)
       rows     {found.scaling.rows.map(factor => "{factor}").join(" ")}
       columns  {found.scaling.columns.map(factor => "{factor}").join(" ")}
 
     """
-  cost = """
+  inputs = List.filled_by(given.columns, number => Shard.data(number))
+  outputs = List.filled_by(given.rows.size, number => Shard.parity(number))
+  steps = schedule_text(found.plan, given.field.width, inputs + outputs)
+  [matrix_text(found.matrix), scaling, steps, cost_text(given, found, scratch_limit)].join("\n")
+}
+
+pub fn repair_text(repair: Repair, scratch_limit: Size) -> Text {
+  (recipe, found) = (repair.recipe, repair.found)
+  summary = """
+    Repair
+      rebuilds  {shards.names(recipe.rebuilds)}
+      reads     {if recipe.reads.is_empty() { "none" } else { shards.names(recipe.reads) }}
+
+    """
+  steps = schedule_text(found.plan, recipe.matrix.field.width, recipe.reads + recipe.rebuilds)
+  cost = cost_text(recipe.matrix, found, scratch_limit)
+  [summary, matrix_text(found.matrix), steps, cost].join("\n")
+}
+
+fn cost_text(given: Matrix, found: Solution, scratch_limit: Size) -> Text {
+  plan = found.plan
+  """
     Cost (the schedule was checked symbolically against the matrix above)
       XORs, direct as given   {given.to_bits().direct_xors()}
       XORs, direct as scaled  {found.matrix.to_bits().direct_xors()}
@@ -21,12 +43,13 @@ pub fn solution_text(given: Matrix, found: Solution, scratch_limit: Size) -> Tex
       scratch buffers         {plan.scratch} of {scratch_limit} allowed
 
     """
-  [matrix_text(found.matrix), scaling, schedule_text(plan, given.field.width), cost].join("\n")
 }
 
 fn matrix_text(matrix: Matrix) -> Text {
   field = matrix.field
   var text = "Matrix over GF(2^{field.width}), polynomial 0x{field.polynomial.hex(1)}\n"
+  if matrix.columns == 0 { return text }
+
   digits = "{field.order() - 1}".size
   for row in matrix.rows {
     text.add("  {row.map(element => "{element}".pad_start(digits)).join(" ")}\n")
@@ -35,8 +58,12 @@ fn matrix_text(matrix: Matrix) -> Text {
   text
 }
 
-fn schedule_text(plan: Schedule, width: Width) -> Text {
-  names = List.filled_by(plan.buffers(), buffer => buffer_name(plan, buffer, width))
+// `touched` has the shards of the schedule's inputs, and then those of its outputs.
+fn schedule_text(plan: Schedule, width: Width, touched: [Shard]) -> Text {
+  require touched.size * width == plan.inputs + plan.outputs
+
+  names = touched.flat_map(shard => List.filled_by(width, packet => "{shard.name()}.{packet}"))
+    + List.filled_by(plan.scratch, number => "t{number}")
   var text = "Schedule (dJ.B is packet B of data shard J, pI.B is parity, tN is scratch)\n"
   for step in plan.steps {
     adds_to_target = step.sources.size > 1 and step.sources[0] == step.target
@@ -51,17 +78,6 @@ fn schedule_text(plan: Schedule, width: Width) -> Text {
   }
 
   text
-}
-
-fn buffer_name(plan: Schedule, buffer: Size, width: Width) -> Text {
-  output = buffer - plan.inputs
-  if output < 0 {
-    "d{buffer / width}.{buffer % width}"
-  } else if output < plan.outputs {
-    "p{output / width}.{output % width}"
-  } else {
-    "t{output - plan.outputs}"
-  }
 }
 
 pub fn speeds_text(speeds: Speeds) -> Text {

@@ -8,7 +8,8 @@ test "each kind of step and of buffer" {
     Step { target: 7, sources: [] },
   ]
 
-  text = schedule_text(Schedule { inputs: 4, outputs: 4, scratch: 1, steps }, 2)
+  plan = Schedule { inputs: 4, outputs: 4, scratch: 1, steps }
+  text = schedule_text(plan, 2, [:data(0), :data(1), :parity(0), :parity(1)])
   expect text.lines()[1..].join("\n")
     == "  t0 = d0.0 ^ d1.1\n  p0.0 = t0\n  p0.0 ^= d0.1 ^ d1.0\n  p1.1 = 0"
 }
