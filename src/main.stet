@@ -11,11 +11,13 @@ import ./repair
 import ./report
 import ./scaling { Freedom }
 import ./shards
+import ./saved
 
-// Turns an erasure code's matrix into a short sequence of buffer XORs.
+// Turns an erasure code's matrix into a short sequence of buffer XORs. With --lost, they rebuild
+// lost shards, and FILE may be the saved output of an encoding run.
 data Options {
   file: cli.FileOrDash?,  // a row on each line, for each parity shard (default: standard input)
-  bits: Width = 8,        // the field is GF(2^W)
+  bits: Width?,           // the field is GF(2^W) (default: 8)
   polynomial: Text?,      // the field's polynomial, such as 0x11b (default: Jerasure's)
   scratch: Size = 16,     // use at most N scratch buffers
   scale: Freedom?,        // scale rows and columns (the default), just rows, or nothing
@@ -41,11 +43,16 @@ Options is cli.Cli {
 // Each case holds the message for the user.
 type Failure = bad_input(Text) | write_failed(Text) | search_failed(Text) | beyond_repair(Text)
 
-fn chosen_field(options: Options) -> Field {
-  word = options.polynomial else return Field.standard(options.bits)
-  polynomial = matrix.parse_number(word)
+fn chosen_polynomial(options: Options) -> u64? {
+  polynomial = matrix.parse_number(try options.polynomial)
     else fail Failure.bad_input("--polynomial: expected a number such as 285 or 0x11d")
-  Field.with_polynomial(options.bits, u64(polynomial)) catch e {
+  u64(polynomial)
+}
+
+fn chosen_field(options: Options) -> Field {
+  width = options.bits else 8
+  polynomial = chosen_polynomial(options) else return Field.standard(width)
+  Field.with_polynomial(width, polynomial) catch e {
     fail Failure.bad_input("--polynomial: {e.message}")
   }
 }
@@ -58,13 +65,44 @@ fn chosen_size(options: Options) -> DataSize? {
   DataSize.of(bytes) else fail Failure.bad_input("--size: it can't be more than 1T")
 }
 
-fn read_matrix(options: Options) -> Matrix {
-  field = chosen_field(options)
+fn read_input(options: Options) -> Text {
   input = io.reader_or_stdin(options.file?.path()).read_all() catch e {
     fail Failure.bad_input("{e}")
   }
 
-  matrix.parse(input.utf8_lossy(), field) catch e { fail Failure.bad_input("{e}") }
+  input.utf8_lossy()
+}
+
+fn parse_matrix(text: Str, field: Field) -> Matrix {
+  matrix.parse(text, field) catch e { fail Failure.bad_input("{e}") }
+}
+
+fn read_matrix(options: Options) -> Matrix {
+  field = chosen_field(options)
+  parse_matrix(read_input(options), field)
+}
+
+// The code for a repair is a matrix, or a saved output, which has its own field.
+fn read_code(options: Options) -> Matrix {
+  text = read_input(options)
+  printed = saved.parse(text) catch e {
+    fail Failure.bad_input(match e {
+      saved.BadOutput(problem) => "{problem.message}"
+      matrix.BadMatrix(problem) => "{problem}"
+    })
+  }
+
+  code = printed else return parse_matrix(text, chosen_field(options))
+  field = code.field
+  if options.bits is some(width) and width != field.width {
+    fail Failure.bad_input("--bits: the saved output has {field.width}")
+  }
+
+  if chosen_polynomial(options) is some(polynomial) and polynomial != field.polynomial {
+    fail Failure.bad_input("--polynomial: the saved output has 0x{field.polynomial.hex(1)}")
+  }
+
+  code
 }
 
 fn print(text: Str) {
@@ -119,7 +157,7 @@ fn rebuild(options: Options) {
   }
 
   size = chosen_size(options)
-  code = read_matrix(options)
+  code = read_code(options)
   request = shards.parse_request(code, options.lost, options.want) catch e {
     fail Failure.bad_input(e.message)
   }

@@ -264,3 +264,86 @@ test "a repair's bad option is refused by name" with scenarios {
     expect run_command("in --want d1") == refused("--want: it needs --lost")
   })
 }
+
+const saved_output = """
+  Matrix over GF(2^3), polynomial 0xb
+    4 2 5
+    1 1 1
+
+  Scaling (each entry is the given one times its row's factor and its column's)
+    rows     3 2
+    columns  5 7 3
+
+  Schedule (dJ.B is packet B of data shard J, pI.B is parity, tN is scratch)
+    t0 = d0.1 ^ d2.1
+    p0.0 = d1.2 ^ d2.0 ^ t0
+    p1.1 = d1.1 ^ t0
+    t0 = d0.0 ^ d2.0
+    p0.2 = d0.2 ^ d1.1 ^ t0
+    p1.0 = d1.0 ^ t0
+    p1.2 = d0.2 ^ d1.2 ^ d2.2
+    p0.1 = d0.1 ^ d1.0 ^ p1.2
+
+  Cost (the schedule was checked symbolically against the matrix above)
+    XORs, direct as given   17
+    XORs, direct as scaled  16
+    XORs in the schedule    12
+    scratch buffers         1 of 16 allowed
+
+  """
+
+test "a saved output gives the code of a repair" with scenarios {
+  output = """
+    Repair
+      rebuilds  d0 p1
+      reads     d1 d2 p0
+
+    Matrix over GF(2^3), polynomial 0xb
+      5 6 7
+      4 7 7
+
+    Schedule (dJ.B is packet B of data shard J, pI.B is parity, tN is scratch)
+      d0.1 = d1.2 ^ d2.0 ^ d2.1 ^ p0.0
+      p1.2 = d1.0 ^ p0.1 ^ d0.1
+      p1.1 = d1.1 ^ d2.1 ^ d0.1
+      d0.2 = d1.2 ^ d2.2 ^ p1.2
+      d0.0 = d1.1 ^ d2.0 ^ p0.2 ^ d0.2
+      p1.0 = d1.0 ^ d2.0 ^ d0.0
+
+    Cost (the schedule was checked symbolically against the matrix above)
+      XORs, direct as given   28
+      XORs, direct as scaled  28
+      XORs in the schedule    14
+      scratch buffers         0 of 1 allowed
+
+    """
+  expect_output("--lost p1,d0 --scratch 1 --size 0", saved_output, output)
+}
+
+test "an explicit field has to agree with a saved output's" with scenarios {
+  with_tool(() => {
+    plain = run_command("--lost d0 --size 0", input: saved_output)
+    expect plain.exit_code == 0
+    for field in ["-w 3", "-p 11", "-w 3 -p 0xB"] {
+      expect run_command("{field} --lost d0 --size 0", input: saved_output) == plain
+    }
+
+    expect run_command("--bits 8 --lost d0 --size 0", input: saved_output)
+      == refused("--bits: the saved output has 3")
+    for polynomial in ["0xd", "0x11d"] {
+      expect run_command("-p {polynomial} --lost d0", input: saved_output)
+        == refused("--polynomial: the saved output has 0xb")
+    }
+  })
+}
+
+test "an output is only read for a repair, and only if it's an encoding run's" with scenarios {
+  with_tool(() => {
+    expect run_command("", input: saved_output)
+      == refused("line 1: entry 1 isn't a number such as 29 or 0x1d")
+    expect run_command("--lost d0", input: saved_output.lines()[..2].join("\n"))
+      == refused("the saved output is cut off before its Schedule heading")
+    expect run_command("--lost d0", input: run_command("in --lost d0 --size 0").stdout)
+      == refused("this is a repair's output, so give the code's matrix or an encoding run's output")
+  })
+}

@@ -36,12 +36,16 @@ pub fn parse_number(word: Str) -> Int? {
   word.parse_digits(10)
 }
 
-// Reads a row from each line, which ends in LF, CR LF or CR. Spaces or commas separate the entries,
-// and # starts a comment.
+// The lines without their comments. A line ends in LF, CR LF or CR, and # starts a comment.
+pub fn content_lines(text: Str) -> List<Text> {
+  text.replace("\r\n", "\n").replace("\r", "\n").lines().map(line => "{line.cut('#').0}")
+}
+
+// Reads a row from each line. Spaces or commas separate the entries.
 pub fn parse(text: Str, field: Field) -> Matrix {
   var rows = List<List<u32>>()
-  for index, line in text.replace("\r\n", "\n").replace("\r", "\n").lines() {
-    row = parse_row(line.cut('#').0, index + 1, field)
+  for index, line in content_lines(text) {
+    row = parse_row(line, index + 1, field)
     if row.is_empty() { continue }
     if rows.first() is some(first) and first.size != row.size {
       fail BadMatrix.uneven(index + 1, row.size, first.size)

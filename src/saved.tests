@@ -1,0 +1,56 @@
+import ./optimizer { Search }
+import ./repair
+import ./report
+import ./samples { Sample }
+import ./shards
+
+const one_try = Search { scratch: 1, freedom: :both, tries: 1, seed: 0 }
+
+fn small_output() -> Text {
+  given = samples.cauchy(8, 2, 2)
+  report.solution_text(given, optimizer.optimize(given, one_try), 1)
+}
+
+test "the printed matrix and its field are read back" (sample: Sample, layout: u8) {
+  found = optimizer.optimize(sample.matrix(), one_try)
+  output =
+    ["", "\u{feff}", "# rack 7\n\n"][layout % 3] + report.solution_text(sample.matrix(), found, 1)
+  expect parse(output.replace("\n", ["\n", "\r\n", "\r"][layout / 3 % 3])) == found.matrix
+}
+
+test "an output is refused just if it's cut off before its Schedule heading" {
+  output = small_output()
+  enough = output.cut_text("Schedule").0.size + "Schedule".size
+  for size in 0..output.size {
+    if size < matrix_heading.size {
+      expect parse(output[..size]) is none
+      expect matrix.parse(output[..size], Field.standard(8)) fails _
+    } else if size < enough {
+      expect parse(output[..size]) fails BadOutput.cut_off
+    } else {
+      expect parse(output[..size]) == parse(output)
+    }
+  }
+}
+
+test "a repair's output is refused, even without its first section" {
+  code = samples.cauchy(4, 2, 2)
+  request = shards.parse_request(code, ["p1"], [])
+  output = report.repair_text(repair.plan(code, request, 1, 1, 0), 1)
+  expect parse(output) fails BadOutput.of_a_repair
+  expect parse(output.lines()[3..].join("\n")) fails BadOutput.no_scaling
+}
+
+expect parse(small_output().repeat(2)) fails BadOutput.two_matrices
+
+test "a damaged heading is refused" {
+  (was, now) =
+    each(("2^8", "2^0"), ("2^8", "2^33"), ("2^8", "2^9"), ("0x11d", "0x100"), ("0x11d", ""))
+  expect parse(small_output().replace(was, now)) fails BadOutput.bad_field
+}
+
+test "a damaged row is reported with its line in the file" {
+  expect parse(
+    "\nMatrix over GF(2^2), polynomial 0x7\n  1 1\n  1 4\n\nScaling\n\nSchedule"
+  ) fails matrix.BadMatrix.outside_field(4, 2, 3)
+}
