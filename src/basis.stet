@@ -1,8 +1,8 @@
 // Gaussian elimination. Every shard is a sum of multiples of the data shards, which are the first
 // basis. Exchanging lost ones for surviving parity gives each shard in terms of what can be read.
-import ./field { Field }
 import ./matrix { Matrix }
 import ./shards { Shard }
+import ./sums { add_multiple, add_shard, weighted_sum }
 
 // The matrix has a row for each shard that's rebuilt, and a column for each that's read.
 pub data Recipe { rebuilds: List<Shard>, reads: List<Shard>, matrix: Matrix }
@@ -56,18 +56,18 @@ fn Basis.express(self, shard: Shard) -> List<u32> {
 
 // Returns none if a wanted shard depends on data that's still unknown.
 pub fn Basis.recipe(self, wanted: [Shard]) -> Recipe? {
-  var sums = List<List<u32>>()
+  var full_rows = List<List<u32>>()
   for shard in wanted {
     row = @express(shard)
     if @unknown.any(column => row[column] != 0) { return none }
-    sums.push(row)
+    full_rows.push(row)
   }
 
   used = List
     .filled_by(@code.columns, column => column)
-    .filter(column => sums.any(row => row[column] != 0))
+    .filter(column => full_rows.any(row => row[column] != 0))
     .sorted_by(column => @members[column].place())
-  rows = sums.map(row => used.map(column => row[column]))
+  rows = full_rows.map(row => used.map(column => row[column]))
   Recipe {
     rebuilds: wanted,
     reads: used.map(column => @members[column]),
@@ -89,25 +89,4 @@ pub fn Basis.hidden_data(self, shard: Shard) -> List<u32>? {
   }
 
   values
-}
-
-// Adds a multiple of a shard, in terms of the data shards.
-pub fn add_shard(edit sum: [u32], code: Matrix, shard: Shard, factor: u32) {
-  match shard {
-    :data(number) => sum[number] ^= factor
-    :parity(number) => add_multiple(edit sum, code.field, code.rows[number], factor)
-  }
-}
-
-fn add_multiple(edit sum: [u32], field: Field, row: [u32], factor: u32) {
-  require sum.size == row.size
-
-  if factor == 0 { return }
-  for j, entry in row { sum[j] ^= field.multiply(entry, factor) }
-}
-
-pub fn weighted_sum(field: Field, row: [u32], values: [u32]) -> u32 {
-  var sum = u32(0)
-  for j, entry in row { sum ^= field.multiply(values[j], entry) }
-  sum
 }

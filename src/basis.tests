@@ -1,4 +1,5 @@
 import random
+import ./field { Field }
 import ./samples { Damage, Sample }
 
 fn value(code: Matrix, shard: Shard, values: [u32]) -> u32 {

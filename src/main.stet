@@ -145,6 +145,14 @@ fn encode(options: Options) {
 }
 
 fn rebuild(options: Options) {
+  // What's printed keeps the rules, for the code and the shards that were read.
+  claim before report.repair_text(shown, limit) {
+    limit == options.scratch
+      and last read_code returned given
+      and last shards.parse_request returned asked
+      and repair.keeps_rules(shown, given, asked, options.scratch)
+  }
+
   // The speeds are of the schedule that was printed.
   claim before benchmark.measure(matrix, timed, _, _) {
     last report.repair_text(shown, _) returned _

@@ -3,6 +3,8 @@ import ./basis { Basis, Recipe }
 import ./choices
 import ./matrix { Matrix }
 import ./optimizer { Search, Solution, Tries }
+import ./repair_check
+import ./repair_rules
 import ./shards { Request, Shard }
 
 // The schedule's inputs are the shards that the recipe reads, and its outputs those it rebuilds.
@@ -11,20 +13,51 @@ pub data Repair { recipe: Recipe, found: Solution }
 // The wanted shards that the survivors don't determine.
 pub data BeyondRepair { undetermined: List<Shard> } where undetermined.size > 0
 
+pub spec fn keeps_rules(repair: Repair, code: Matrix, request: Request, scratch: Int) -> Bool {
+  (recipe, found) = (repair.recipe, repair.found)
+  recipe.rebuilds == request.wanted
+    and recipe.matrix.field == code.field
+    and repair_rules.gives_back(found.plan, code, recipe.reads, request.wanted)
+    and repair_rules.keeps_to_shards(found.plan, code, recipe.reads, request)
+    and optimizer.keeps_rules(found, recipe.matrix, scratch, :off)
+}
+
 // If `tries` is none, each choice gets the default for its matrix.
 pub fn plan(code: Matrix, request: Request, scratch: Size, tries: Tries?, seed: u64) -> Repair {
+  claim if succeeds { keeps_rules(result, code, request, scratch) }
+
+  // Another choice doesn't hide a fault in the search.
+  claim if succeeds and result.found.fault is none {
+    every optimizer.optimize(_, _) returned solution { solution.fault is none }
+  }
+
   var best: Repair? = none
   for recipe in choices.shortlist(code, request) {
-    count = tries else optimizer.default_tries(recipe.matrix)
-    found = optimizer.optimize(recipe.matrix, Search { scratch, freedom: :off, tries: count, seed })
+    invariant if best is some(known) { keeps_rules(known, code, request, scratch) }
 
-    // Another choice mustn't hide a fault in the search.
-    if found.fault is not none { return Repair { recipe, found } }
-    if best is some(known) and known.found.plan.xors() <= found.plan.xors() { continue }
-    best = Repair { recipe, found }
+    count = tries else optimizer.default_tries(recipe.matrix)
+    next = search_for(recipe, code, request, Search { scratch, freedom: :off, tries: count, seed })
+    if next.found.fault is not none { return next }
+    if best is some(known) and known.found.plan.xors() <= next.found.plan.xors() { continue }
+    best = next
   }
 
   best else fail BeyondRepair { undetermined: undetermined(code, request) }
+}
+
+fn search_for(recipe: Recipe, code: Matrix, request: Request, search: Search) -> Repair {
+  proved require search.freedom is :off
+  claim keeps_rules(result, code, request, search.scratch)
+
+  if not repair_check.passes(recipe, code, request) {
+    panic("a repair matrix doesn't fit the code")
+  }
+
+  found = optimizer.optimize(recipe.matrix, search)
+  proof repair_rules.right_rows_give_back(
+    found.plan, code, recipe.reads, request.wanted, recipe.matrix,
+  )
+  Repair { recipe, found }
 }
 
 fn undetermined(code: Matrix, request: Request) -> List<Shard> {

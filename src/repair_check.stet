@@ -1,0 +1,75 @@
+// Decides whether the elimination's answers may be used. That isn't proved, but this is.
+import ./basis { Recipe }
+import ./encoding { parity }
+import ./field { one_is_neutral }
+import ./losses { is_data }
+import ./matrix { Matrix }
+import ./repair_rules { adds_up, all_held, held, survives }
+import ./shards { Request, Shard }
+import ./sums { are_elements }
+
+pub fn passes(recipe: Recipe, code: Matrix, request: Request) -> Bool {
+  claim if result {
+    recipe.matrix.field == code.field
+      and recipe.rebuilds == request.wanted
+      and (every shard in recipe.reads { survives(code, request.lost, shard) })
+      and every i in 0..recipe.rebuilds.size {
+        adds_up(code, recipe.reads, recipe.matrix.rows[i], recipe.rebuilds[i])
+      }
+  }
+
+  if recipe.matrix.field != code.field or recipe.rebuilds != request.wanted { return false }
+  if recipe.reads.any(shard => request.lost.has(shard) or not shard.is_in(code)) { return false }
+  for i, shard in recipe.rebuilds {
+    if not row_passes(code, recipe.reads, recipe.matrix.rows[i], shard) { return false }
+  }
+
+  true
+}
+
+fn row_passes(code: Matrix, reads: [Shard], row: [u32], shard: Shard) -> Bool {
+  proved require row.size == reads.size and are_elements(code.field, row)
+  claim if result { adds_up(code, reads, row, shard) }
+
+  prove every values: List<u32> {
+    if is_data(code, values) {
+      parity(code.field, [1], all_held(code, [shard], values)) == held(code, shard, values)
+    }
+  } by {
+    repair_rules.held_is_element(code, shard, values)
+    one_is_neutral(code.field, held(code, shard, values))
+    sums.last_term(code.field, [1], all_held(code, [shard], values))
+  }
+
+  in_terms_of_data(code, reads, row) == in_terms_of_data(code, [shard], [1])
+}
+
+// The multiples of the data shards that have the same sum as these multiples of the listed shards.
+fn in_terms_of_data(code: Matrix, listed: [Shard], factors: [u32]) -> List<u32> {
+  proved require factors.size == listed.size and are_elements(code.field, factors)
+  claim every values: List<u32> {
+    if is_data(code, values) {
+      parity(code.field, result, values)
+        == parity(code.field, factors, all_held(code, listed, values))
+    }
+  }
+
+  var sum = List.filled(code.columns, u32(0))
+  prove every values: List<u32> { parity(code.field, sum, values) == 0 } by {
+    sums.zero_row_gives_zero(code.field, sum, values)
+  }
+
+  for n, shard in listed {
+    invariant sum.size == code.columns and are_elements(code.field, sum)
+    invariant every values: List<u32> {
+      if is_data(code, values) {
+        parity(code.field, sum, values)
+          == parity(code.field, factors[..n], all_held(code, listed, values))
+      }
+    }
+
+    sums.add_shard(edit sum, code, shard, factors[n])
+  }
+
+  sum
+}
