@@ -2,13 +2,6 @@ import random
 import ./field { Field }
 import ./samples { Damage, Sample }
 
-fn value(code: Matrix, shard: Shard, values: [u32]) -> u32 {
-  match shard {
-    :data(number) => values[number]
-    :parity(number) => weighted_sum(code.field, code.rows[number], values)
-  }
-}
-
 test "a data shard and a parity shard are rebuilt together" {
   code = matrix.parse("4 2 5\n1 1 1", Field.standard(3))
   expect Basis.new(code, [0], [0]).recipe([:data(0), :parity(1)]) == Recipe {
@@ -37,14 +30,15 @@ test "each lost shard is rebuilt, or has data that the survivors can't tell from
   values = List.filled_by(code.columns, _ => u32(rng.below(code.field.order())))
   for shard in request.lost {
     if basis.hidden_data(shard) is some(hidden) {
-      expect basis.recipe([shard]) is none and value(code, shard, hidden) != 0
+      expect basis.recipe([shard]) is none and sums.encode(code, shard, hidden) != 0
       for other in samples.all_shards(code) {
-        expect request.lost.has(other) or value(code, other, hidden) == 0
+        expect request.lost.has(other) or sums.encode(code, other, hidden) == 0
       }
     } else {
       recipe = basis.recipe([shard]) else panic("it's determined")
-      held = recipe.reads.map(other => value(code, other, values))
-      expect weighted_sum(code.field, recipe.matrix.rows[0], held) == value(code, shard, values)
+      held = recipe.reads.map(other => sums.encode(code, other, values))
+      expect weighted_sum(code.field, recipe.matrix.rows[0], held)
+        == sums.encode(code, shard, values)
       expect not recipe.reads.any(other => request.lost.has(other))
     }
   }

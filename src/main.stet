@@ -160,6 +160,9 @@ fn rebuild(options: Options) {
       and shown.found == timed
   }
 
+  // It only gives up if the plan has shown that a wanted shard is undetermined.
+  claim if fails :beyond_repair(_) { repair.plan failed _ }
+
   if options.scale is some(:both | :rows) {
     fail Failure.bad_input("--scale: a repair can't scale, as the parity is already stored")
   }

@@ -22,9 +22,16 @@ pub spec fn keeps_rules(repair: Repair, code: Matrix, request: Request, scratch:
     and optimizer.keeps_rules(found, recipe.matrix, scratch, :off)
 }
 
+pub spec fn are_beyond_repair(named: [Shard], code: Matrix, request: Request) -> Bool {
+  every shard in named {
+    request.wanted.has(shard) and not repair_rules.is_determined(code, request.lost, shard)
+  }
+}
+
 // If `tries` is none, each choice gets the default for its matrix.
 pub fn plan(code: Matrix, request: Request, scratch: Size, tries: Tries?, seed: u64) -> Repair {
   claim if succeeds { keeps_rules(result, code, request, scratch) }
+  claim if fails BeyondRepair(e) { are_beyond_repair(e.undetermined, code, request) }
 
   // Another choice doesn't hide a fault in the search.
   claim if succeeds and result.found.fault is none {
@@ -61,6 +68,20 @@ fn search_for(recipe: Recipe, code: Matrix, request: Request, search: Search) ->
 }
 
 fn undetermined(code: Matrix, request: Request) -> List<Shard> {
+  claim are_beyond_repair(result, code, request)
+
   survivors = Basis.new(code, request.lost_data(), request.surviving_parity(code))
-  request.wanted.filter(shard => survivors.hidden_data(shard) is not none)
+  var named = List<Shard>()
+  for shard in request.wanted {
+    invariant are_beyond_repair(named, code, request)
+
+    hidden = survivors.hidden_data(shard) else continue
+    if not repair_check.shows_undetermined(hidden, code, request.lost, shard) {
+      panic("a shard seems beyond repair, but the data that should show it doesn't")
+    }
+
+    named.push(shard)
+  }
+
+  named
 }

@@ -1,10 +1,10 @@
-// Decides whether the elimination's answers may be used. That isn't proved, but this is.
+// Decides whether the elimination's answers may be used. The elimination isn't proved, but this is.
 import ./basis { Recipe }
 import ./encoding { parity }
 import ./field { one_is_neutral }
 import ./losses { is_data }
 import ./matrix { Matrix }
-import ./repair_rules { adds_up, all_held, held, survives }
+import ./repair_rules { adds_up, all_held, have_same_survivors, held, is_determined, survives }
 import ./shards { Request, Shard }
 import ./sums { are_elements }
 
@@ -72,4 +72,32 @@ fn in_terms_of_data(code: Matrix, listed: [Shard], factors: [u32]) -> List<u32> 
   }
 
   sum
+}
+
+// Whether this data gives the same survivors as data of zeros does, but not the same shard.
+pub fn shows_undetermined(values: [u32], code: Matrix, lost: [Shard], shard: Shard) -> Bool {
+  claim if result { not is_determined(code, lost, shard) }
+
+  if values.size != code.columns or values.any(value => value >= code.field.order()) {
+    return false
+  }
+
+  for j, value in values {
+    if value != 0 and not lost.has(:data(j)) { return false }
+  }
+
+  for i in 0..code.rows.size {
+    invariant every done in 0..i {
+      lost.has(:parity(done)) or held(code, :parity(done), values) == 0
+    }
+
+    if not lost.has(:parity(i)) and sums.encode(code, :parity(i), values) != 0 { return false }
+  }
+
+  spec zeros = values.map(_ => u32(0))
+  proof repair_rules.zero_data_holds_zero(code, zeros)
+  prove is_data(code, values)
+    and is_data(code, zeros)
+    and have_same_survivors(code, lost, values, zeros)
+  sums.encode(code, shard, values) != 0
 }

@@ -29,3 +29,15 @@ test "a recipe with a slip is refused" {
 
   expect not passes(recipe, code, request)
 }
+
+test "data shows that a shard is undetermined only if it changes that shard and no survivor" {
+  code = matrix.parse("1 1 1 1\n1 1 0 0", Field.standard(1))
+  lost: List<Shard> = [:data(0), :data(1), :data(2)]
+  expect shows_undetermined([1, 1, 0, 0], code, lost, :data(0))
+  expect shows_undetermined([1, 0, 1, 0], code, lost + [Shard.parity(1)], :parity(1))
+  expect not shows_undetermined([1, 1, 0, 0], code, lost, :data(2))
+  expect not shows_undetermined([1, 0, 1, 0], code, lost, :data(2))
+  expect not shows_undetermined([0, 0, 1, 1], code, lost, :data(2))
+  expect not shows_undetermined([2, 2, 0, 0], code, lost, :data(0))
+  expect not shows_undetermined([1, 1, 0], code, lost, :data(0))
+}

@@ -2,7 +2,7 @@
 // code.
 import ./check { after }
 import ./encoding { holds_at, parity }
-import ./field { Field, is_element, product, sum_is_element }
+import ./field { Field, is_element, product, sum_is_element, zero_absorbs }
 import ./losses { is_data }
 import ./matrix { Matrix }
 import ./rules
@@ -68,6 +68,21 @@ pub spec fn keeps_to_shards(
     and every step in plan.steps {
       read_only <= step.target < buffers and every source in step.sources { source < buffers }
     }
+}
+
+// Rule 9. A shard is determined if any two sets of data that give the same survivors agree on it.
+pub spec fn is_determined(code: Matrix, lost: [Shard], shard: Shard) -> Bool {
+  every a: List<u32>, b: List<u32> {
+    if is_data(code, a) and is_data(code, b) and have_same_survivors(code, lost, a, b) {
+      held(code, shard, a) == held(code, shard, b)
+    }
+  }
+}
+
+pub spec fn have_same_survivors(code: Matrix, lost: [Shard], a: [u32], b: [u32]) -> Bool {
+  every shard: Shard {
+    if survives(code, lost, shard) { held(code, shard, a) == held(code, shard, b) }
+  }
 }
 
 // For any data, these multiples of the shards that are read add up to the shard.

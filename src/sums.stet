@@ -51,6 +51,16 @@ pub fn add_multiple(edit sum: [u32], field: Field, row: [u32], factor: u32) {
   for j, entry in row { sum[j] ^= field.multiply(entry, factor) }
 }
 
+// What a shard holds, if the data shards hold these values.
+pub fn encode(code: Matrix, shard: Shard, values: [u32]) -> u32 {
+  claim if is_data(code, values) { result == held(code, shard, values) }
+
+  match shard {
+    :data(number) => values[number]
+    :parity(number) => weighted_sum(code.field, code.rows[number], values)
+  }
+}
+
 pub fn weighted_sum(field: Field, row: [u32], values: [u32]) -> u32 {
   claim if are_elements(field, row) and are_elements(field, values) {
     result == parity(field, row, values)

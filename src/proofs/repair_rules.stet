@@ -57,3 +57,22 @@ proof fn parity_is_element(field: Field, row: [u32], values: [u32]) {
     )
   }
 }
+
+pub proof fn zero_data_holds_zero(code: Matrix, values: [u32]) {
+  require every value in values { value == 0 }
+  claim every shard: Shard { held(code, shard, values) == 0 }
+
+  prove every i in 0..code.rows.size { parity(code.field, code.rows[i], values) == 0 } by {
+    zero_data_gives_zero(code.field, code.rows[i], values)
+  }
+}
+
+proof fn zero_data_gives_zero(field: Field, row: [u32], values: [u32]) {
+  require every value in values { value == 0 }
+  claim parity(field, row, values) == 0
+
+  if row.last() is some(entry) {
+    zero_data_gives_zero(field, row[..row.size - 1], values)
+    zero_absorbs(field, entry)
+  }
+}
