@@ -120,12 +120,13 @@ def try_matrix(width, rows, columns, tries):
     assert run(f"{options} --size 0", given, 4) == output
 
 
-for width in range(1, 33):
-    try_matrix(width, 40 // width + 1, 2100 // width, 1)
-    try_matrix(width, 1100 // width, 30 // width + 1, 1)
-    try_matrix(width, 200 // width, 200 // width, 2)
+if __name__ == "__main__":
+    for width in range(1, 33):
+        try_matrix(width, 40 // width + 1, 2100 // width, 1)
+        try_matrix(width, 1100 // width, 30 // width + 1, 1)
+        try_matrix(width, 200 // width, 200 // width, 2)
 
-    # Many tries of a small matrix end in ties, which is where the cores' order could show.
-    try_matrix(width, 2, 3, 150)
+        # Many tries of a small matrix end in ties, which is where the cores' order could show.
+        try_matrix(width, 2, 3, 150)
 
-try_matrix(8, 56, 200, 1)
+    try_matrix(8, 56, 200, 1)

@@ -1,0 +1,160 @@
+#!/usr/bin/env python3
+# Encodes with the built program, $PROGRAM, and repairs from the saved output. It works out the
+# choices for itself, and follows each printed repair from the survivors' packets alone.
+import itertools
+import os
+import random
+import re
+import subprocess
+import sys
+import time
+
+sys.dont_write_bytecode = True
+from model import any_polynomial, direct_cost, multiply, numbers, parity_packets
+
+rng = random.Random(2)
+
+
+def run(options, text, cores=4):
+    environment = {**os.environ, "STET_CORES": str(cores)}
+    command = [os.environ["PROGRAM"], *options.split()]
+    return subprocess.run(command, input=text, env=environment, capture_output=True, text=True)
+
+
+def matrix_text(rows):
+    return "".join(" ".join(map(str, row)) + "\n" for row in rows)
+
+
+class Code:
+    def __init__(self, given, width):
+        self.width, self.polynomial = width, any_polynomial(width)
+        self.field = f"-w {width} -p {self.polynomial}"
+        self.saved = run(f"{self.field} -t 1 --size 1", matrix_text(given)).stdout
+        rows = numbers(self.saved.split("\n\n")[0].splitlines()[1:])
+        self.data = [f"d{j}" for j in range(len(rows[0]))]
+        self.parity = [f"p{i}" for i in range(len(rows))]
+        units = [[int(name == other) for other in self.data] for name in self.data]
+        self.rows = dict(zip(self.data + self.parity, units + rows))
+
+    def times(self, factor, row):
+        return [multiply(entry, factor, self.polynomial) for entry in row]
+
+    def solve(self, lost, chosen, shard):
+        """The shard's factor for each survivor, or None. It's for small fields."""
+        # Each equation lists multiples of these that add up to zero.
+        names = self.data + list(chosen) + ["wanted"]
+        sides = [*chosen, shard]
+        equations = [self.rows[side] + [int(side == other) for other in sides] for side in sides]
+        for j in [j for j, name in enumerate(self.data) if name in lost]:
+            pivot = next((row for row in equations[:-1] if row[j]), None)
+            if pivot:
+                equations.remove(pivot)
+                multiples = (self.times(factor, pivot) for factor in range(1 << self.width))
+                by_entry = {row[j]: row for row in multiples}
+                equations = [[a ^ b for a, b in zip(row, by_entry[row[j]])] for row in equations]
+            elif equations[-1][j]:
+                return None
+        return dict(zip(names, equations[-1]))
+
+    def shortlist(self, lost, wanted):
+        survivors = [name for name in self.parity if name not in lost]
+        choices = []
+        for size in range(len(lost) + 1):
+            for chosen in itertools.combinations(survivors, size):
+                parity = [int(name[1:]) for name in chosen]
+                if any(set(choice[2]) < set(parity) for choice in choices):
+                    continue
+                sums = [self.solve(lost, chosen, shard) for shard in wanted]
+                if all(sums):
+                    reads = [name for name in self.rows if any(row.get(name) for row in sums)]
+                    matrix = [[row[name] for name in reads] for row in sums]
+                    cost = direct_cost(parity_packets(matrix, self.width, self.polynomial))
+                    choices.append((len(reads), cost, parity, reads, matrix))
+        return [choice[3:] for choice in sorted(choices) if choice[0] == min(choices)[0]][:8]
+
+    def packets(self, names):
+        """What these shards' packets hold, with a bit for each data packet."""
+        terms = parity_packets([self.rows[name] for name in names], self.width, self.polynomial)
+        bits = range(self.width)
+        return {f"{name}.{b}": terms[f"p{i}.{b}"] for i, name in enumerate(names) for b in bits}
+
+
+def expect_rules(output, code, lost, wanted, scratch):
+    """Reading a packet that's neither listed nor written yet is a KeyError."""
+    summary, matrix, steps = [part.splitlines()[1:] for part in output.split("\n\n")[:3]]
+    rebuilds, reads = [re.findall(r"[dp]\d+", line) for line in summary]
+    assert rebuilds == wanted and not set(reads) & set(lost)
+
+    held, expected = code.packets(reads), code.packets(wanted)
+    for step in steps:
+        target, operator, *words = step.split()
+        assert target in expected or (target[0] == "t" and int(target[1:]) < scratch), step
+        if operator == "=":
+            held[target] = 0
+        for source in [] if words == ["0"] else words[::2]:
+            held[target] ^= held[source]
+
+    assert {name: held[name] for name in expected} == expected
+    direct = direct_cost(parity_packets(numbers(matrix), code.width, code.polynomial))
+    assert "".join(steps).count("^") <= direct
+
+
+def output_for(code, reads, matrix, wanted, options):
+    """The XORs and the text that --scale off gives for a repair matrix, with the real names."""
+    plain = run(f"{code.field} --scale off {options}", matrix_text(matrix)).stdout
+    printed, _, steps, cost = plain.split("\n\n")
+    real = {"d": reads, "p": wanted}
+    steps = re.sub(r"([dp])(\d+)", lambda name: real[name[1]][int(name[2])], steps)
+    summary = f"Repair\n  rebuilds  {' '.join(wanted)}\n  reads     {' '.join(reads)}"
+    return steps.count("^"), "\n\n".join([summary, printed, steps, cost])
+
+
+def try_small_code():
+    width, data, parity = rng.randint(1, 5), rng.randint(1, 12), rng.choice([2, 3, 4, 6, 12, 14])
+    density = rng.choice([0.3, 0.7, 1, 1])
+    entry = lambda: rng.randrange(1, 1 << width) if rng.random() < density else 0
+    code = Code([[entry() for _ in range(data)] for _ in range(parity)], width)
+    in_order = lambda names: [name for name in code.rows if name in names]
+    lost = rng.sample(list(code.rows), rng.randint(1, min(5, data + parity)))
+    wanted = lost[:rng.randint(1, 5)]
+    scratch = rng.choice([0, 1, 16])
+    options = f"-s {scratch} --seed {rng.randrange(9)} {rng.choice(['', '-t 1', '-t 3'])} --size 0"
+    command = f"--lost {','.join(lost)} --want {','.join(wanted)} {options}"
+    print(f"{data}+{parity}: {code.field} {command}", flush=True)
+    ran, wanted = run(command, code.saved, rng.randint(1, 4)), in_order(wanted)
+
+    survivors = [name for name in code.parity if name not in lost]
+    if beyond := [shard for shard in wanted if not code.solve(lost, survivors, shard)]:
+        message = f"xorsched: can't rebuild {' '.join(beyond)}\n"
+        assert (ran.returncode, ran.stdout, ran.stderr) == (4, "", message)
+        return "beyond repair"
+
+    assert ran.returncode == 0, ran.stderr
+    expect_rules(ran.stdout, code, lost, wanted, scratch)
+    if len(lost) > 1 and len(survivors) > 12:
+        assert run(command, code.saved).stdout == ran.stdout
+        return "any choice"
+
+    shortlist = code.shortlist(lost, wanted)
+    if not shortlist[0][0]:
+        assert "  reads     none\n" in ran.stdout
+        return "no reads"
+
+    outputs = [output_for(code, *choice, wanted, options) for choice in shortlist]
+    best = min(outputs, key=lambda output: output[0])
+    assert ran.stdout == best[1]
+    return "the first won" if best == outputs[0] else "a later one won"
+
+
+assert len({try_small_code() for _ in range(300)}) == 5
+
+large = Code([[rng.getrandbits(16) for _ in range(200)] for _ in range(20)], 16)
+
+# The second leaves 12 parity shards, and so 924 choices.
+for lost in large.data[::10], large.data[:6] + large.parity[:8]:
+    started = time.monotonic()
+    ran = run(f"--lost {','.join(lost)}", large.saved)
+    seconds = time.monotonic() - started
+    print(f"{len(lost)} of 200+20: {seconds:.2f} s")
+    assert ran.returncode == 0 and ran.stdout.count("GB/s") == 6 and seconds < 60
+    expect_rules(ran.stdout, large, lost, lost, 16)
