@@ -3,7 +3,8 @@
 Turns an erasure code's matrix into a short sequence of buffer XORs, within a limit on scratch
 buffers. It expands the matrix into bits, tries equivalent scalings, reuses finished outputs,
 extracts common pairs and orders the steps so that few temporaries are alive. Then it prints the
-schedule, runs it on random data and compares its speed with the direct method's.
+schedule, runs it on random data and compares its speed with the direct method's. It does the same
+for rebuilding lost shards.
 
     stet release -o out/xorsched
     out/xorsched examples/cauchy-10-4.txt
@@ -24,6 +25,8 @@ input. Entries are decimal or `0x` hexadecimal, between spaces or commas, and `#
 | `-t`, `--tries N` | How often to search | 3 to 255, by the matrix's size |
 | `--seed N` | For the search's choices and the random data | 0 |
 | `--size BYTES` | How much data to run on, such as 64M, or 0 for no run | 1M |
+| `--lost SHARDS` | Rebuild these shards, such as `d2,d5,p1`, instead of encoding | |
+| `--want SHARDS` | Rebuild only these of the lost shards | all of them |
 
 **Scaling changes the parity.** The scaled code repairs the same losses, but you have to decode with
 the printed matrix. For a code that's already in use, or a decoding matrix, pass `--scale off`.
@@ -32,7 +35,8 @@ That's also worth trying on a matrix that's already sparse, where it can save a 
 The exit code is 2 for a bad option or matrix, and 3 if the output couldn't be written. It's 1 if a
 bug in the search gave an answer that the checks refused. The output is then the direct method on
 your own matrix, which is right but isn't shortened. It's 101 for a panic, and 102 if the system
-refuses the memory. If that's for too large a `--size`, the schedule has been printed by then.
+refuses the memory. If that's for too large a `--size`, the schedule has been printed by then. It's 4
+if a wanted shard is beyond repair.
 
 ## The schedule
     $ printf '1 1 1\n1 2 3\n' | out/xorsched --bits 3 --size 0
@@ -64,6 +68,55 @@ Each shard is cut into W packets, and packet B holds bit B of its field elements
 bit-matrix codes. `^=` adds to what a buffer holds, and `= 0` clears it. A copy counts as no XOR.
 The direct method works out each parity packet by itself, from the data packets.
 
+## Rebuilding lost shards
+Save the output when you encode, as its matrix is the code of the parity that you store. When shards
+are lost, give that file and list them, in any order. They count from 0.
+
+    $ printf '1 1 1\n1 2 3\n' | out/xorsched --bits 3 > code.txt
+    $ out/xorsched --lost d1 --size 0 code.txt
+    Repair
+      rebuilds  d1
+      reads     d0 d2 p1
+
+    Matrix over GF(2^3), polynomial 0xb
+      1 1 1
+
+    Schedule (dJ.B is packet B of data shard J, pI.B is parity, tN is scratch)
+      d1.0 = d0.0 ^ d2.0 ^ p1.0
+      d1.1 = d0.1 ^ d2.1 ^ p1.1
+      d1.2 = d0.2 ^ d2.2 ^ p1.2
+
+    Cost (the schedule was checked symbolically against the matrix above)
+      XORs, direct as given   6
+      XORs, direct as scaled  6
+      XORs in the schedule    6
+      scratch buffers         0 of 16 allowed
+
+The matrix has a row for each shard that's rebuilt, and a column for each that's read. The rest is
+what `--scale off` gives for it, with the shards' real names, so a speed is of the bytes that are
+read. If nothing is read, the wanted packets are cleared, and nothing is timed.
+
+For a degraded read, `--lost d0,d1 --want d1` rebuilds d1 and leaves d0 alone. If the survivors
+don't determine every wanted shard, there's no schedule, and the message names those they don't:
+
+    $ out/xorsched --lost d0,d1,p0 --want d0,d1 code.txt
+    xorsched: can't rebuild d0 d1
+
+A saved output gives the width and the polynomial too. It's refused if `--bits` or `--polynomial`
+disagrees, if it's cut off before its Schedule heading, or if it's a repair's. You can give a plain
+matrix instead, but **it has to be the one that was printed,** and not the one from before scaling.
+A repair never scales, so `--scale both` and `--scale rows` are refused.
+
+**Which survivors are read.** A choice is a set of surviving parity shards that, with the surviving
+data, determines every wanted shard, and has no member to spare. Those that read the fewest shards
+are ranked by their direct XORs, and then by their parity numbers. The first eight are searched. The
+schedule with the fewest XORs wins, and rank breaks ties. That has its limits:
+- A choice that reads more shards, or isn't among the eight, might have had a shorter schedule.
+- A spare parity shard isn't read, even where it would save reading data. So if only parity is
+  lost, it's encoded again from the data.
+- If several shards are lost and more than 12 parity shards survive, choices aren't compared. The
+  lowest-numbered parity shards that will do are taken, which may read far more than is needed.
+
 ## The speeds
 Every method is timed in two ways, alone on one core, over all the data. The other cores only help
 to make the data and to check the parity. For the first example, on an Intel Xeon:
@@ -81,8 +134,9 @@ writes each output just once. It can then beat a schedule that has fewer XORs bu
 mostly on small codes. Go by the column that's like your encoder.
 
 ## What's proved, and what isn't
-The rules are numbered as in NOTES.md. src/rules.stet, src/losses.stet and src/encoding.stet state
-them in terms of multiplying in the field, and call none of the program's code.
+The rules are numbered as in NOTES.md. src/rules.stet, src/repair_rules.stet, src/losses.stet and
+src/encoding.stet state them in terms of multiplying in the field, and call none of the program's
+code.
 
 **Proved,** for any matrix and options, of the matrix, factors and schedule that are handed over to
 be printed:
@@ -109,16 +163,33 @@ of parity is right, that no time counts until a check of its own has passed, and
 is given the schedule that was printed. **The parity is checked on every timed run,** with a panic
 if it's wrong.
 
+For a repair, rules 1 to 4 are proved of its own matrix, and so are these:
+- Rule 7. The schedule gives back what each wanted shard held under the code, for any data, and
+  whatever its outputs and scratch held before.
+- Rule 8. Each shard in `reads` is a survivor. The steps write only to the wanted shards' buffers
+  and to scratch, and read only those and the buffers of `reads`. Printing each buffer under its
+  shard's name is only tested.
+- Rule 9. Each shard that's called beyond repair is a wanted one, and differs between two sets of
+  data that give the same survivors.
+
+Those hold because **the elimination's answer is checked on every run,** with a panic if it fails.
+It's proved that those checks pass only right answers.
+
 **Where the proofs stop.** They're about calls that return. A panic inside the search, such as an
 index out of range or a temporary that has lost its buffer, still ends the command with no schedule.
-They start after the options and the matrix are read, and end before the text is written.
+They start after the options, the lists of shards and the matrix or saved output are read, and end
+before the text is written.
 
 **Only tested:**
 - That the search's answer passes the checks, and is shorter than the direct method. Its packed
   bits, pairs, ordering and buffers have no proofs of their own. The tests keep plain versions of
   its scaling, reuse, pairs and ordering, which have to give the very same schedules. Schedules are
   short, but not always the shortest.
-- Reading the input. Generated matrices are written in many layouts, and have to be read back.
+- That a repair's elimination passes its checks, that no undetermined shard is left out of the
+  message, and which choice wins. src/plain_choices.tests finds the choices by trying every factor.
+  test/repair.py has its own elimination, and follows the printed repairs by their shards' names.
+- Reading the input. Generated matrices and saved outputs are written in many layouts, and have to
+  be read back.
 - The printed text. Two separate models read it and follow it an XOR at a time: src/reader.tests on
   generated matrices, and test/model.py on ones of up to 56 by 200 shards. Both take fields of 1 to
   32 bits, with any irreducible polynomial.
@@ -143,3 +214,7 @@ On four cores, with `test/load.py`:
 The rest of the time is the runs and their checks, and most of the memory is their data and parity.
 The search grows with the square of a row's length. 128 data and 128 parity shards over GF(2^8)
 take about 2.5 seconds, and 1,000 and 4 over GF(2^16) about 3.5.
+
+Rebuilding 20 shards of a 200 + 20 code over GF(2^16) takes about 1.5 seconds and 80 MB. A repair
+that compares choices has up to eight searches: with 6 data and 8 parity shards of that code lost,
+it takes about 6 seconds. `test/repair.py` times both.
