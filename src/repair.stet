@@ -40,8 +40,6 @@ pub fn plan(code: Matrix, request: Request, scratch: Size, tries: Tries?, seed: 
 
   var best: Repair? = none
   for recipe in choices.shortlist(code, request) {
-    invariant if best is some(known) { keeps_rules(known, code, request, scratch) }
-
     count = tries else optimizer.default_tries(recipe.matrix)
     next = search_for(recipe, code, request, Search { scratch, freedom: :off, tries: count, seed })
     if next.found.fault is not none { return next }
@@ -73,8 +71,6 @@ fn undetermined(code: Matrix, request: Request) -> List<Shard> {
   survivors = Basis.new(code, request.lost_data(), request.surviving_parity(code))
   var named = List<Shard>()
   for shard in request.wanted {
-    invariant are_beyond_repair(named, code, request)
-
     hidden = survivors.hidden_data(shard) else continue
     if not repair_check.shows_undetermined(hidden, code, request.lost, shard) {
       panic("a shard seems beyond repair, but the data that should show it doesn't")

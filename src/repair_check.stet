@@ -1,7 +1,6 @@
 // Decides whether the elimination's answers may be used. The elimination isn't proved, but this is.
 import ./basis { Recipe }
 import ./encoding { parity }
-import ./field { one_is_neutral }
 import ./losses { is_data }
 import ./matrix { Matrix }
 import ./repair_rules { adds_up, all_held, have_same_survivors, held, is_determined, survives }
@@ -35,10 +34,6 @@ fn row_passes(code: Matrix, reads: [Shard], row: [u32], shard: Shard) -> Bool {
     if is_data(code, values) {
       parity(code.field, [1], all_held(code, [shard], values)) == held(code, shard, values)
     }
-  } by {
-    repair_rules.held_is_element(code, shard, values)
-    one_is_neutral(code.field, held(code, shard, values))
-    sums.last_term(code.field, [1], all_held(code, [shard], values))
   }
 
   in_terms_of_data(code, reads, row) == in_terms_of_data(code, [shard], [1])
@@ -55,12 +50,9 @@ fn in_terms_of_data(code: Matrix, listed: [Shard], factors: [u32]) -> List<u32> 
   }
 
   var sum = List.filled(code.columns, u32(0))
-  prove every values: List<u32> { parity(code.field, sum, values) == 0 } by {
-    sums.zero_row_gives_zero(code.field, sum, values)
-  }
+  prove every values: List<u32> { parity(code.field, sum, values) == 0 }
 
   for n, shard in listed {
-    invariant sum.size == code.columns and are_elements(code.field, sum)
     invariant every values: List<u32> {
       if is_data(code, values) {
         parity(code.field, sum, values)

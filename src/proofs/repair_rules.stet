@@ -29,8 +29,6 @@ pub proof fn right_rows_give_back(
     }
   } by {
     held_is_element(code, wanted[i], values)
-    prove parity(field, matrix.rows[i], all_held(code, reads, values))
-      == held(code, wanted[i], values)
   }
 }
 

@@ -1,14 +1,7 @@
 // A row's parity is linear in the row.
 part of sums
 
-pub proof fn zero_row_gives_zero(field: Field, row: [u32], values: [u32]) {
-  require every entry in row { entry == 0 }
-  claim parity(field, row, values) == 0
-
-  if row.size > 0 { zero_row_gives_zero(field, row[..row.size - 1], values) }
-}
-
-pub proof fn last_term(field: Field, row: [u32], values: [u32]) {
+proof fn last_term(field: Field, row: [u32], values: [u32]) {
   require 0 < row.size <= values.size
   claim parity(field, row, values)
     == parity(field, row[..row.size - 1], values)
@@ -25,10 +18,10 @@ proof fn distributes_over_entries(field: Field, value: u32, a: u32, b: u32) {
   require is_element(field, value), is_element(field, a), is_element(field, b)
   claim product(field, value, a ^ b) == product(field, value, a) ^ product(field, value, b)
 
-  sum_is_element(field, a, b)
-  commutes(field, value, a ^ b)
-  commutes(field, value, a)
+  // `distributes` is about the first factor, so each of the three products is turned around.
   commutes(field, value, b)
+  commutes(field, value, a)
+  commutes(field, value, a ^ b)
   distributes(field, a, b, value)
 }
 
