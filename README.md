@@ -35,8 +35,8 @@ That's also worth trying on a matrix that's already sparse, where it can save a 
 The exit code is 2 for a bad option or matrix, and 3 if the output couldn't be written. It's 1 if a
 bug in the search gave an answer that the checks refused. The output is then the direct method on
 your own matrix, which is right but isn't shortened. It's 101 for a panic, and 102 if the system
-refuses the memory. If that's for too large a `--size`, the schedule has been printed by then. It's 4
-if a wanted shard is beyond repair.
+refuses the memory. If that's for too large a `--size`, the schedule has been printed by then. It's
+4 if a wanted shard is beyond repair.
 
 ## The schedule
     $ printf '1 1 1\n1 2 3\n' | out/xorsched --bits 3 --size 0

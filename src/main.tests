@@ -344,6 +344,6 @@ test "an output is only read for a repair, and only if it's an encoding run's" w
     expect run_command("--lost d0", input: saved_output.lines()[..2].join("\n"))
       == refused("the saved output is cut off before its Schedule heading")
     expect run_command("--lost d0", input: run_command("in --lost d0 --size 0").stdout)
-      == refused("this is a repair's output, so give the code's matrix or an encoding run's output")
+      == refused("this is a repair's output, so give an encoding run's, or the code's matrix")
   })
 }

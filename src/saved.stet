@@ -3,7 +3,7 @@ import ./field { Field, Width }
 import ./matrix { Matrix }
 
 pub table BadOutput | message: LogLine {
-  of_a_repair       | "this is a repair's output, so give the code's matrix or an encoding run's output"
+  of_a_repair       | "this is a repair's output, so give an encoding run's, or the code's matrix"
   cut_off           | "the saved output is cut off before its Schedule heading"
   no_scaling        | "the saved output has no Scaling section, so it isn't an encoding run's"
   two_matrices      | "the saved output has more than one matrix"
