@@ -1,12 +1,15 @@
 # Notes
 
 ## Open questions
-None.
+- Should `--plain` be let off rule 2? It fixes the columns' factors, which can make the other rows
+  so much denser that the best schedule found has more XORs than the direct method on the given
+  matrix. The ticket doesn't name that rule, so it's kept, and such a run is refused with exit code
+  2. The other way is to hold `--plain` only to the direct method on the printed matrix.
 
 ## Rules that must always hold
 1. The schedule gives me exactly the parity of the printed matrix, whatever my data is, and whatever
    was in the parity and scratch buffers beforehand.
-2. It never costs me more XORs than the direct method would.
+2. It never costs me more XORs than the direct method would, on my matrix or on the printed one.
 3. It never needs more scratch buffers than I allowed.
 4. No buffer is overwritten while a later step still needs it, and my data is never written to.
 5. The printed matrix repairs the same losses as mine: it's mine, with its rows and columns
@@ -17,6 +20,8 @@ None.
 8. It never writes to a surviving shard, and never touches a lost shard that I didn't want, or a
    survivor that `reads` doesn't list.
 9. I'm told that a shard can't be rebuilt only if the survivors really don't determine it.
+10. Whenever a run with `--plain` succeeds, that shard is the plain XOR of the data shards that have
+    a nonzero entry in its row of my matrix, whatever my data is.
 
 Rules 1 to 4 and 6 hold for a repair too, with the shards that it reads as the data, and those that
 it rebuilds as the parity. Its matrix is never scaled.
@@ -39,6 +44,12 @@ it rebuilds as the parity. Its matrix is never scaled.
   end within a second of the start, so large data gets one run each.
 - If the printed matrix is the given one, the direct method is timed once, and shown in both rows.
 - `--size` can be up to 1T, and `--tries` up to a billion.
+
+## Other rules of `--plain`
+- The extra try is of the matrix with its columns divided, and every row's factor at 1.
+- A second `--plain` is refused, so that no shard is taken for plain when it isn't.
+- If the checks refuse the search's answer, nothing is printed, and the exit code is 1. The direct
+  method on the given matrix wouldn't make the shard plain.
 
 ## Other rules of a repair
 - A shard is written just as it's printed, so `D1`, `d01`, a space and a spare comma are refused.
