@@ -28,6 +28,9 @@ pub table Fault    | message: LogLine {
   too_many_xors    | "its schedule is longer than the direct method"
 }
 
+// The shortest schedule that was found has more XORs than the direct method on the given matrix.
+pub data TooCostly { xors: Int, direct_xors: Int }
+
 // What the search found, before it's checked.
 data Proposal { scaling: Scaling, plan: Schedule }
 
@@ -58,6 +61,34 @@ pub fn optimize(given: Matrix, search: Search) -> Solution {
   // With nothing to read, all there is to do is to clear the outputs.
   if given.columns == 0 { return direct(given, none) }
   decide(given, search, best_of_all(given, search))
+}
+
+// Makes this row's shard a plain XOR. The direct method on the given matrix wouldn't, so there's
+// nothing to fall back on, and this fails with the Fault instead.
+pub fn optimize_with_plain_row(given: Matrix, row: Size, search: Search) -> Solution {
+  require row < given.rows.size, search.freedom is :both
+
+  division = Scaling.dividing_by_row(given, row)
+
+  // No factor makes a row of 0s and 1s any sparser, so the search leaves that row's at 1.
+  var proposal = best_of_all(division.apply(given), Search { ..search, freedom: :rows })
+  proposal.scaling.columns = division.columns
+  checked_with_plain_row(given, row, search, proposal)
+}
+
+fn checked_with_plain_row(
+  given: Matrix,
+  row: Size,
+  search: Search,
+  take proposal: Proposal,
+) -> Solution {
+  // This is no fault of the search, as dividing the columns can make the other rows denser.
+  (xors, direct_xors) = (proposal.plan.xors(), given.to_bits().direct_xors())
+  if xors > direct_xors { fail TooCostly { xors, direct_xors } }
+
+  found = checked(given, search, proposal)
+  if not found.scaling.makes_plain(given, row) { fail Fault.bad_factors }
+  found
 }
 
 // Whatever the search proposes, the answer keeps the rules.

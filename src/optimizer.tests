@@ -118,3 +118,41 @@ test "a search that slips gives the direct method, and says why" {
   expect decide(given, small_search, proposal)
     == Solution { scaling: Scaling.identity(given), matrix: given, plan, fault }
 }
+
+test "a plain row gives what dividing by hand and scaling the rows would" (
+  sample: Sample,
+  pick: Size,
+  scratch: u8,
+) {
+  given = sample.matrix()
+  row = pick % given.rows.size
+  search = Search { scratch: scratch % 6, freedom: :both, tries: 2, seed: sample.seed }
+  division = Scaling.dividing_by_row(given, row)
+  var by_hand = plain_search(division.apply(given), Search { ..search, freedom: :rows })
+  by_hand.scaling.columns = division.columns
+  if by_hand.plan.xors() > given.to_bits().direct_xors() {
+    expect optimize_with_plain_row(given, row, search) fails TooCostly { .. }
+  } else {
+    expect optimize_with_plain_row(given, row, search) == by_hand
+  }
+}
+
+test "a plain row is refused only while it costs more than the direct method as given" {
+  rows: List<List<u32>> = [[1, 2, 3], [1, 1, 0], [0, 1, 1], [1, 0, 1]]
+  given = Matrix { field: Field.standard(2), columns: 3, rows }
+  search = Search { scratch: 0, freedom: :both, tries: 255, seed: 0 }
+  expect optimize_with_plain_row(given, 0, search) fails TooCostly { xors: 13, direct_xors: 12 }
+  expect optimize_with_plain_row(given, 0, Search { ..search, scratch: 16 }).plan.xors() == 11
+
+  tied = Matrix { ..given, rows: [[1, 1, 1]] }
+  expect optimize_with_plain_row(tied, 0, search).plan == schedule.direct(tied.to_bits())
+}
+
+test "a right schedule is a fault if its row isn't plain, and a wrong one if it is" {
+  (given, search) = (samples.cauchy(4, 4, 3), Search { ..small_search, freedom: :both })
+  var proposal = best_of_all(given, small_search)
+  expect checked_with_plain_row(given, 0, search, proposal) fails Fault.bad_factors
+
+  proposal.scaling = Scaling.dividing_by_row(given, 0)
+  expect checked_with_plain_row(given, 0, search, proposal) fails Fault.wrong_parity
+}

@@ -17,6 +17,15 @@ pub fn Scaling.identity(given: Matrix) -> Scaling {
   Scaling { rows: List.filled(given.rows.size, 1), columns: List.filled(given.columns, 1) }
 }
 
+// Divides each column by its entry in this row, unless that's zero.
+pub fn Scaling.dividing_by_row(given: Matrix, row: Size) -> Scaling {
+  columns = given.rows[row].map(entry => {
+    Factor(if entry == 0 { 1 } else { given.field.inverse(entry) })
+  })
+
+  Scaling { ..Scaling.identity(given), columns }
+}
+
 // The search isn't proved, so this decides whether its factors may be used.
 pub fn Scaling.is_allowed(self, given: Matrix, freedom: Freedom) -> Bool {
   claim result == (rules.fits(self, given) and rules.is_within(self, freedom))
@@ -26,6 +35,16 @@ pub fn Scaling.is_allowed(self, given: Matrix, freedom: Freedom) -> Bool {
     and @columns.size == given.columns
     and @rows.all(factor => if freedom is :off { factor == 1 } else { factor < order })
     and @columns.all(factor => if freedom is :both { factor < order } else { factor == 1 })
+}
+
+// Whether these are the factors that --plain asks for.
+pub fn Scaling.makes_plain(self, given: Matrix, row: Size) -> Bool {
+  for j, entry in given.rows[row] {
+    is_right = if entry == 0 { @columns[j] == 1 } else { @entry(given, row, j) == 1 }
+    if not is_right { return false }
+  }
+
+  @rows[row] == 1
 }
 
 // Returns the scaling that undoes this one. Every factor has an inverse if the polynomial is

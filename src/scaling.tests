@@ -85,3 +85,23 @@ test is_allowed {
   [1], [1, 1], :off  => true
   [2], [1, 1], :off  => false
 }
+
+test "dividing by a row leaves it with only 0s and 1s" (sample: LargeSample, pick: Size) {
+  given = sample.matrix()
+  row = pick % given.rows.size
+  division = Scaling.dividing_by_row(given, row)
+  expect division.apply(given).rows[row] == given.rows[row].map(entry => min(entry, 1))
+  expect division.makes_plain(given, row)
+}
+
+fn makes_plain(rows: [Factor], columns: [Factor]) -> Bool {
+  given = Matrix { field: Field.standard(3), columns: 3, rows: [[1, 1, 1], [2, 0, 3]] }
+  Scaling { rows, columns }.makes_plain(given, 1)
+}
+
+test makes_plain {
+  [7, 1], [5, 1, 6] => true
+  [1, 1], [5, 1, 1] => false
+  [1, 1], [5, 2, 6] => false
+  [1, 5], [1, 1, 7] => false  // This gives the same entries, but the row's factor isn't 1.
+}
