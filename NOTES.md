@@ -47,7 +47,7 @@ it rebuilds as the parity. Its matrix is never scaled.
 
 ## Other rules of `--plain`
 - The extra try is of the matrix with its columns divided, and every row's factor at 1.
-- A second `--plain` is refused, so that no shard is taken for plain when it isn't.
+- A second `--plain` has to name the same shard, so that none is taken for plain when it isn't.
 - If the checks refuse the search's answer, nothing is printed, and the exit code is 1. The direct
   method on the given matrix wouldn't make the shard plain.
 

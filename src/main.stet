@@ -21,6 +21,7 @@ data Options {
   polynomial: Text?,      // the field's polynomial, such as 0x11b (default: Jerasure's)
   scratch: Size = 16,     // use at most N scratch buffers
   scale: Freedom?,        // scale rows and columns (the default), just rows, or nothing
+  plain: OneName,         // make just one parity shard, such as p0, a plain XOR of the data
   tries: Tries?,          // search N times (default: 3 to 255, by the matrix's size)
   seed: u64 = 0,          // for the search's choices and the random data
   size: Text = "1M",      // how much random data to run on, or 0 not to run
@@ -34,11 +35,15 @@ Options is cli.Cli {
   polynomial as "-p --polynomial P",
   scratch as "-s --scratch N",
   scale as "--scale",
+  plain as "--plain SHARD",
   tries as "-t --tries N",
   size as "--size BYTES",
   lost as "--lost SHARDS",
   want as "--want SHARDS"
 }
+
+// An optional would keep the last use of an option, and silently drop the others.
+type OneName = List<Text> where it.all(name => name == it[0]), "it can only name one shard"
 
 // Each case holds the message for the user.
 type Failure = bad_input(Text) | write_failed(Text) | search_failed(Text) | beyond_repair(Text)
@@ -133,15 +138,39 @@ fn encode(options: Options) {
     report.solution_text(matrix, timed, _) called
   }
 
+  if not options.plain.is_empty() and options.scale is some(:rows | :off) {
+    fail Failure.bad_input("--plain: it scales the columns, so it needs --scale both")
+  }
+
   if not options.want.is_empty() { fail Failure.bad_input("--want: it needs --lost") }
   size = chosen_size(options)
   given = read_matrix(options)
   tries = options.tries else optimizer.default_tries(given)
   freedom = options.scale else :both
   search = Search { scratch: options.scratch, freedom, tries, seed: options.seed }
-  found = optimizer.optimize(given, search)
+  found = match options.plain.first() {
+    some(name) => optimize_with_plain_shard(given, name, search)
+    none => optimizer.optimize(given, search)
+  }
+
   print(report.solution_text(given, found, options.scratch))
   finish(given, found, size, options.seed)
+}
+
+fn optimize_with_plain_shard(given: Matrix, name: Str, search: Search) -> Solution {
+  some(:parity(row)) = shards.parse_shard(given, name) else fail Failure.bad_input(
+    "--plain: expected one parity shard, from p0 to p{given.rows.size - 1}"
+  )
+
+  optimizer.optimize_with_plain_row(given, row, search) catch e {
+    fail match e {
+      optimizer.TooCostly(cost) => Failure.bad_input(
+        "--plain: the best schedule found takes {cost.xors} XORs, "
+          + "but the direct method on your matrix only takes {cost.direct_xors}"
+      )
+      optimizer.Fault(fault) => Failure.search_failed("--plain: the search failed: {fault.message}")
+    }
+  }
 }
 
 fn rebuild(options: Options) {
@@ -162,6 +191,10 @@ fn rebuild(options: Options) {
 
   // It only gives up if the plan has shown that a wanted shard is undetermined.
   claim if fails :beyond_repair(_) { repair.plan failed _ }
+
+  if not options.plain.is_empty() {
+    fail Failure.bad_input("--plain: it can't go with --lost, as the parity is already stored")
+  }
 
   if options.scale is some(:both | :rows) {
     fail Failure.bad_input("--scale: a repair can't scale, as the parity is already stored")

@@ -79,7 +79,7 @@ fn parse_list(code: Matrix, option: Str, list: Str) -> List<Shard> {
   in_order(found.keys())
 }
 
-fn parse_shard(code: Matrix, word: Str) -> Shard? {
+pub fn parse_shard(code: Matrix, word: Str) -> Shard? {
   number = try Size.of(try word.bytes.slice(1, word.size)?.parse_digits(10))
   shard = if word.starts_with("d") { Shard.data(number) } else { Shard.parity(number) }
   if shard.name() == word and shard.is_in(code) { shard } else { none }
