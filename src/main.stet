@@ -133,6 +133,14 @@ fn encode(options: Options) {
       and optimizer.keeps_rules(shown, matrix, options.scratch, options.scale else :both)
   }
 
+  // With --plain, nothing is printed unless the shard that it names is a plain XOR.
+  claim before report.solution_text(matrix, shown, _) {
+    if options.plain.first() is some(name) {
+      last shards.parse_shard(matrix, name) returned some(:parity(row))
+        and optimizer.has_plain_row(shown, matrix, row)
+    }
+  }
+
   // The speeds are of the schedule that was printed.
   claim before benchmark.measure(matrix, timed, _, _) {
     report.solution_text(matrix, timed, _) called

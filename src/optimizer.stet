@@ -4,6 +4,7 @@ import random { Rng }
 import ./bit_table
 import ./buffers
 import ./check
+import ./encoding
 import ./losses
 import ./matrix { Matrix }
 import ./order { Arranged }
@@ -55,6 +56,13 @@ pub spec fn keeps_rules(found: Solution, given: Matrix, scratch: Int, freedom: F
     and (freedom is not :off or found.matrix == given)
 }
 
+pub spec fn has_plain_row(found: Solution, given: Matrix, row: Size) -> Bool {
+  rules.gives_plain_xor(found.plan, given, row)
+    and rules.are_plain_factors(found.scaling, given, row)
+    and row < found.matrix.rows.size
+    and rules.is_plain_row(found.matrix.rows[row], given.rows[row])
+}
+
 pub fn optimize(given: Matrix, search: Search) -> Solution {
   claim keeps_rules(result, given, search.scratch, search.freedom)
 
@@ -67,6 +75,12 @@ pub fn optimize(given: Matrix, search: Search) -> Solution {
 // nothing to fall back on, and this fails with the Fault instead.
 pub fn optimize_with_plain_row(given: Matrix, row: Size, search: Search) -> Solution {
   require row < given.rows.size, search.freedom is :both
+  claim if succeeds { keeps_rules(result, given, search.scratch, search.freedom) }
+  claim if succeeds { has_plain_row(result, given, row) }
+  claim if fails TooCostly(cost) {
+    cost.xors > cost.direct_xors
+      and cost.direct_xors == encoding.direct_cost(given.field, given.rows)
+  }
 
   division = Scaling.dividing_by_row(given, row)
 
@@ -82,12 +96,17 @@ fn checked_with_plain_row(
   search: Search,
   take proposal: Proposal,
 ) -> Solution {
+  claim if succeeds { keeps_rules(result, given, search.scratch, search.freedom) }
+  claim if succeeds { has_plain_row(result, given, row) }
+  claim (fails TooCostly(_)) == not rules.costs_at_most_direct((old proposal).plan, given)
+
   // This is no fault of the search, as dividing the columns can make the other rows denser.
   (xors, direct_xors) = (proposal.plan.xors(), given.to_bits().direct_xors())
   if xors > direct_xors { fail TooCostly { xors, direct_xors } }
 
   found = checked(given, search, proposal)
   if not found.scaling.makes_plain(given, row) { fail Fault.bad_factors }
+  proof rules.plain_factors_give_xor(found.plan, found.matrix, given, found.scaling, row)
   found
 }
 

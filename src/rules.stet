@@ -68,3 +68,42 @@ pub spec fn is_within(scaling: Scaling, freedom: Freedom) -> Bool {
   (freedom is not :off or every factor in scaling.rows { factor == 1 })
     and (freedom is :both or every factor in scaling.columns { factor == 1 })
 }
+
+// Rule 10. For any data, the row's shard ends as the XOR of the data shards with nonzero entries.
+pub spec fn gives_plain_xor(plan: Schedule, given: Matrix, row: Size) -> Bool {
+  (field, width) = (given.field, given.field.width)
+  row < given.rows.size and every start: List<Bool>, shards: List<u32> {
+    every packet in 0..width {
+      if start.size == plan.inputs + plan.outputs + plan.scratch
+          and shards.size == given.columns
+          and holds(start, field, shards) {
+        bit_of(after(plan.steps, start), plan.inputs + row * width + packet)
+          == has_bit32(plain_xor(given.rows[row], shards), packet)
+      }
+    }
+  }
+}
+
+spec fn plain_xor(entries: [u32], shards: [u32]) -> u32 {
+  entry = entries.last() else return 0
+  shard = shards.get(entries.size - 1) else 0
+  plain_xor(entries[..entries.size - 1], shards) ^ if entry == 0 { 0 } else { shard }
+}
+
+// With --plain, each nonzero entry of the row is printed as 1, and each zero stays 0.
+pub spec fn is_plain_row(printed: [u32], given: [u32]) -> Bool {
+  printed.size == given.size and every j in 0..given.size {
+    printed[j] == if given[j] == 0 { 0 } else { 1 }
+  }
+}
+
+// That row's factor is 1, and a column's is the inverse of its entry there, or 1 for a zero.
+pub spec fn are_plain_factors(scaling: Scaling, given: Matrix, row: Size) -> Bool {
+  row < given.rows.size
+    and fits(scaling, given)
+    and scaling.rows[row] == 1
+    and every j in 0..given.columns {
+      (entry, factor) = (given.rows[row][j], scaling.columns[j])
+      if entry == 0 { factor == 1 } else { product(given.field, entry, factor) == 1 }
+    }
+}

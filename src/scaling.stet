@@ -39,8 +39,11 @@ pub fn Scaling.is_allowed(self, given: Matrix, freedom: Freedom) -> Bool {
 
 // Whether these are the factors that --plain asks for.
 pub fn Scaling.makes_plain(self, given: Matrix, row: Size) -> Bool {
+  claim if rules.fits(self, given) { result == rules.are_plain_factors(self, given, row) }
+
   for j, entry in given.rows[row] {
-    is_right = if entry == 0 { @columns[j] == 1 } else { @entry(given, row, j) == 1 }
+    factor = @columns[j]
+    is_right = if entry == 0 { factor == 1 } else { given.field.multiply(entry, factor) == 1 }
     if not is_right { return false }
   }
 

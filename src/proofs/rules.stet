@@ -49,3 +49,43 @@ pub proof fn ones_scale_to_itself(given: Matrix, scaling: Scaling) {
     one_is_neutral(field, given.rows[i][j])
   }
 }
+
+pub proof fn plain_factors_give_xor(
+  plan: Schedule,
+  printed: Matrix,
+  given: Matrix,
+  scaling: Scaling,
+  row: Size,
+) {
+  require gives_parity(plan, printed), is_scaled(printed, given, scaling)
+  require are_plain_factors(scaling, given, row)
+  claim is_plain_row(printed.rows[row], given.rows[row])
+  claim gives_plain_xor(plan, given, row)
+
+  field = given.field
+  prove every j in 0..given.columns {
+    printed.rows[row][j] == if given.rows[row][j] == 0 { 0 } else { 1 }
+  } by {
+    one_is_neutral(field, given.rows[row][j])
+  }
+
+  prove every start: List<Bool>, shards: List<u32> {
+    if shards.size == given.columns and holds(start, field, shards) {
+      parity(field, printed.rows[row], shards) == plain_xor(given.rows[row], shards)
+    }
+  } by {
+    ones_add_up_plainly(field, printed.rows[row], given.rows[row], shards)
+  }
+}
+
+proof fn ones_add_up_plainly(field: Field, printed: [u32], given: [u32], shards: [u32]) {
+  require is_plain_row(printed, given), given.size <= shards.size
+  require every shard in shards { is_element(field, shard) }
+  claim parity(field, printed, shards) == plain_xor(given, shards)
+
+  if given.size > 0 {
+    j = given.size - 1
+    ones_add_up_plainly(field, printed[..j], given[..j], shards)
+    one_is_neutral(field, shards[j])
+  }
+}
