@@ -1,0 +1,96 @@
+#!/usr/bin/env python3
+# Runs the built program, $PROGRAM, with --plain. Its answer has to be the one for dividing the
+# columns by hand, and following the printed steps has to give the shard a plain XOR.
+import os
+import random
+import subprocess
+import sys
+import time
+
+sys.dont_write_bytecode = True
+from model import (
+    any_polynomial, direct_cost, expect_rules, follow, multiply, numbers, parity_packets,
+)
+
+rng = random.Random(3)
+
+
+def run(options, text):
+    command = [os.environ["PROGRAM"], *options.split()]
+    return subprocess.run(command, input=text, capture_output=True, text=True)
+
+
+def matrix_text(rows):
+    return "".join(" ".join(map(str, row)) + "\n" for row in rows)
+
+
+def inverse(element, width, polynomial):
+    product = 1
+    for _ in range(1, width):
+        element = multiply(element, element, polynomial)
+        product = multiply(product, element, polynomial)
+    return product
+
+
+def steps_of(output):
+    return output.split("\n\n")[2].splitlines()[1:]
+
+
+def xors_of(output):
+    return "".join(steps_of(output)).count("^")
+
+
+def try_matrix(given, width, row):
+    polynomial, scratch = any_polynomial(width), rng.choice([0, 1, 16])
+    options = f"-w {width} -p {polynomial} -s {scratch} -t 2 --seed {rng.randrange(9)} --size 0"
+    started = time.monotonic()
+    ran = run(f"{options} --plain p{row}", matrix_text(given))
+    seconds = time.monotonic() - started
+    print(f"{len(given)} by {len(given[0])}: {options} --plain p{row}: {seconds:.2f} s", flush=True)
+
+    factors = [inverse(entry or 1, width, polynomial) for entry in given[row]]
+    divided = [[multiply(*pair, polynomial) for pair in zip(line, factors)] for line in given]
+    by_hand = run(f"{options} --scale rows", matrix_text(divided)).stdout
+    if xors_of(by_hand) > direct_cost(parity_packets(given, width, polynomial)):
+        assert (ran.returncode, ran.stdout) == (2, "")
+        assert f"--plain: the best schedule found takes {xors_of(by_hand)} XORs" in ran.stderr
+        return "too costly"
+
+    assert ran.returncode == 0, ran.stderr
+    assert steps_of(ran.stdout) == steps_of(by_hand)
+    expect_rules(ran.stdout, given, width, polynomial, scratch, "both")
+    by_row, by_column = numbers(ran.stdout.split("\n\n")[1].splitlines()[1:])
+    assert by_row[row] == 1 and by_column == factors
+
+    held = follow(steps_of(ran.stdout), len(factors), width)
+    members = [j for j, entry in enumerate(given[row]) if entry]
+    for packet in range(width):
+        assert held[f"p{row}.{packet}"] == sum(held[f"d{j}.{packet}"] for j in members)
+    return "plain"
+
+
+def try_small_matrix(width):
+    # Rows of 0s and 1s are the ones that dividing makes denser.
+    rows, columns, bits = rng.randint(1, 6), rng.randint(1, 8), rng.choice([1, width])
+    given = [[rng.getrandbits(bits) for _ in range(columns)] for _ in range(rows)]
+    row = rng.randrange(rows)
+    given[row] = [rng.getrandbits(width) if rng.random() < 0.8 else 0 for _ in range(columns)]
+    return try_matrix(given, width, row)
+
+
+outcomes = {try_small_matrix(width) for width in range(1, 33) for _ in range(6)}
+assert outcomes == {"plain", "too costly"}
+assert try_matrix([[rng.getrandbits(16) for _ in range(200)] for _ in range(20)], 16, 19) == "plain"
+assert try_matrix([[rng.getrandbits(8) for _ in range(300)] for _ in range(4)], 8, 1) == "plain"
+
+# From the example's saved output, each data shard is rebuilt as the XOR of ten survivors.
+with open(os.path.join(os.path.dirname(__file__), "../examples/cauchy-10-4.txt")) as file:
+    example = file.read()
+
+for row in range(4):
+    saved = run(f"--plain p{row}", example).stdout
+    assert saved.count("GB/s") == 6
+    for lost in range(10):
+        repair = run(f"--lost d{lost} --size 0", saved).stdout
+        reads = [f"d{j}" for j in range(10) if j != lost] + [f"p{row}"]
+        assert f"  reads     {' '.join(reads)}\n" in repair and xors_of(repair) == 72
