@@ -22,6 +22,7 @@ input. Entries are decimal or `0x` hexadecimal, between spaces or commas, and `#
 | `-p`, `--polynomial P` | The field's polynomial, with its top bit | Jerasure's: 0x11d for 8 bits |
 | `-s`, `--scratch N` | The most scratch buffers to use | 16 |
 | `--scale both\|rows\|off` | What may be multiplied by nonzero factors | both |
+| `--plain SHARD` | Make this parity shard, such as `p0`, a plain XOR of the data | |
 | `-t`, `--tries N` | How often to search | 3 to 255, by the matrix's size |
 | `--seed N` | For the search's choices and the random data | 0 |
 | `--size BYTES` | How much data to run on, such as 64M, or 0 for no run | 1M |
@@ -36,7 +37,7 @@ The exit code is 2 for a bad option or matrix, and 3 if the output couldn't be w
 bug in the search gave an answer that the checks refused. The output is then the direct method on
 your own matrix, which is right but isn't shortened. It's 101 for a panic, and 102 if the system
 refuses the memory. If that's for too large a `--size`, the schedule has been printed by then. It's
-4 if a wanted shard is beyond repair.
+4 if a wanted shard is beyond repair. With `--plain`, a run that ends with 1 prints no schedule.
 
 ## The schedule
     $ printf '1 1 1\n1 2 3\n' | out/xorsched --bits 3 --size 0
@@ -67,6 +68,24 @@ refuses the memory. If that's for too large a `--size`, the schedule has been pr
 Each shard is cut into W packets, and packet B holds bit B of its field elements, as in Jerasure's
 bit-matrix codes. `^=` adds to what a buffer holds, and `= 0` clears it. A copy counts as no XOR.
 The direct method works out each parity packet by itself, from the data packets.
+
+## A plain parity shard
+    out/xorsched --plain p0 examples/cauchy-10-4.txt > code.txt
+
+This makes p0 the plain XOR of the data shards that have a nonzero entry in its row, as in RAID 5.
+Rebuilding one data shard of that code then takes 72 XORs instead of 103 to 108, and encoding takes
+412 instead of 394. The output is saved and used with `--lost` like any other.
+
+That row's factor is 1, and each column's is the inverse of its entry there, or 1 for a zero. The
+other rows' factors are searched for. `--plain` is refused with `--scale rows`, `--scale off` or
+`--lost`, and if it isn't one of the matrix's parity shards.
+
+Dividing the columns can make the other rows denser, above all if they were mostly 0s and 1s. **If
+the best schedule found has more XORs than the direct method on your matrix, the run is refused**
+with exit code 2. More `--scratch` or `--tries`, or another shard, may get it through:
+
+    $ printf '1 2 3\n1 1 0\n0 1 1\n1 0 1\n' | out/xorsched --bits 2 --scratch 0 --plain p0
+    xorsched: --plain: the best schedule found takes 13 XORs, but the direct method on your matrix only takes 12
 
 ## Rebuilding lost shards
 Save the output when you encode, as its matrix is the code of the parity that you store. When shards
@@ -155,6 +174,11 @@ method if it fails. The checks and the direct method are what's proved, along wi
 multiplication, the expansion into bits and the counting of XORs. The symbolic check is also proved
 to refuse no right schedule, and a refused answer never ends with exit code 0.
 
+With `--plain`, those five are proved too, and so is rule 10: for any data, the schedule leaves that
+shard as the XOR of the data shards that have a nonzero entry in its row of the given matrix. That
+row is printed as 1s, apart from its zeros, and its factor and the columns' are as described above.
+**That's checked on every run** too, and nothing is printed if the check fails.
+
 Two stages of the tuned search are proved too. Scaling gives only allowed factors, and the entries
 that those make. Reusing outputs keeps each row's value, and reads only outputs that are finished.
 
@@ -188,6 +212,9 @@ before the text is written.
 - That a repair's elimination passes its checks, that no undetermined shard is left out of the
   message, and which choice wins. src/plain_choices.tests finds the choices by trying every factor.
   test/repair.py has its own elimination, and follows the printed repairs by their shards' names.
+- That `--plain` takes a shard's name for the right row, that its search passes the checks, and its
+  refusals. test/plain.py compares it with dividing the columns by hand, follows the printed steps,
+  and repairs from the saved output.
 - Reading the input. Generated matrices and saved outputs are written in many layouts, and have to
   be read back.
 - The printed text. Two separate models read it and follow it an XOR at a time: src/reader.tests on
