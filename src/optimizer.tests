@@ -119,14 +119,7 @@ test "a search that slips gives the direct method, and says why" {
     == Solution { scaling: Scaling.identity(given), matrix: given, plan, fault }
 }
 
-test "a plain row gives what dividing by hand and scaling the rows would" (
-  sample: Sample,
-  pick: Size,
-  scratch: u8,
-) {
-  given = sample.matrix()
-  row = pick % given.rows.size
-  search = Search { scratch: scratch % 6, freedom: :both, tries: 2, seed: sample.seed }
+fn expect_as_by_hand(given: Matrix, row: Size, search: Search) {
   division = Scaling.dividing_by_row(given, row)
   var by_hand = plain_search(division.apply(given), Search { ..search, freedom: :rows })
   by_hand.scaling.columns = division.columns
@@ -137,12 +130,24 @@ test "a plain row gives what dividing by hand and scaling the rows would" (
   }
 }
 
+test "a plain row gives what dividing by hand and scaling the rows would" (
+  sample: Sample,
+  pick: Size,
+  scratch: u8,
+) {
+  given = sample.matrix()
+  row = pick % given.rows.size
+  search = Search { scratch: scratch % 6, freedom: :both, tries: 2, seed: sample.seed }
+  expect_as_by_hand(given, row, search)
+}
+
 test "a plain row is refused only while it costs more than the direct method as given" {
   rows: List<List<u32>> = [[1, 2, 3], [1, 1, 0], [0, 1, 1], [1, 0, 1]]
   given = Matrix { field: Field.standard(2), columns: 3, rows }
   search = Search { scratch: 0, freedom: :both, tries: 255, seed: 0 }
   expect optimize_with_plain_row(given, 0, search) fails TooCostly { xors: 13, direct_xors: 12 }
   expect optimize_with_plain_row(given, 0, Search { ..search, scratch: 16 }).plan.xors() == 11
+  for row in 0..rows.size { expect_as_by_hand(given, row, search) }
 
   tied = Matrix { ..given, rows: [[1, 1, 1]] }
   expect optimize_with_plain_row(tied, 0, search).plan == schedule.direct(tied.to_bits())
