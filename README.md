@@ -153,79 +153,78 @@ writes each output just once. It can then beat a schedule that has fewer XORs bu
 mostly on small codes. Go by the column that's like your encoder.
 
 ## What's proved, and what isn't
-The rules are numbered as in NOTES.md. src/rules.stet, src/repair_rules.stet, src/losses.stet and
-src/encoding.stet state them in terms of multiplying in the field, and call none of the program's
-code.
+The search for a schedule isn't proved as a whole, and nor is the algebra that works out a repair.
+Instead, **their answers are checked on every run,** and it's proved that the checks pass only
+answers that keep the rules below, for any matrix and options. The numbers are those in NOTES.md.
 
-**Proved,** for any matrix and options, of the matrix, factors and schedule that are handed over to
-be printed:
-1. The schedule gives that matrix's parity, for any data, and whatever its parity and scratch
-   buffers held before.
-2. It has no more XORs than the direct method, on the given matrix and on the scaled one.
-3. It uses no more scratch buffers than allowed.
-4. It never writes to the data, and no step overwrites one of its own sources before reading it.
-   Overwriting anything else that the parity depends on would break rule 1.
-5. The matrix is the given one times the factors, which are nonzero elements, and it repairs exactly
-   the same losses of data and parity shards. `--scale rows` leaves the columns' factors at 1, and
-   `--scale off` leaves the matrix as it is.
+**Proved of every schedule.** For a repair, the "data" is the shards that it reads, and the "parity"
+is those that it rebuilds.
+- Rule 1. It gives the printed matrix's parity, for any data, and whatever the parity and scratch
+  buffers held before. The check of this rule never refuses a right schedule.
+- Rule 2. It has no more XORs than the direct method, on your matrix or on the printed one. For a
+  repair, both are the repair's own matrix.
+- Rule 3. It uses no more scratch buffers than you allowed.
+- Rule 4. It never writes to the data, and no step overwrites one of its own sources before reading
+  it. Overwriting anything else that the parity depends on would break rule 1.
 
-Those hold because **the search's answer is checked on every run,** and replaced by the direct
-method if it fails. The checks and the direct method are what's proved, along with the field's
-multiplication, the expansion into bits and the counting of XORs. The symbolic check is also proved
-to refuse no right schedule, and a refused answer never ends with exit code 0.
+**Proved of scaling:**
+- Rule 5. The printed matrix is yours times the printed factors, none of which is zero. So it can
+  recover all the data after exactly the same losses as yours. Whether yours is a good code isn't
+  checked. `--scale rows` leaves the columns' factors at 1, and `--scale off` leaves the matrix as
+  it is.
+- Rule 10. With `--plain`, that shard is the XOR of the data shards that have a nonzero entry in its
+  row of your matrix, for any data. The row becomes 1s, apart from its zeros, and its factor and the
+  columns' are as "A plain parity shard" describes.
 
-With `--plain`, those five are proved too, and so is rule 10: for any data, the schedule leaves that
-shard as the XOR of the data shards that have a nonzero entry in its row of the given matrix. That
-row is printed as 1s, apart from its zeros, and its factor and the columns' are as described above.
-**That's checked on every run** too, and nothing is printed if the check fails.
+**Proved of a repair:**
+- Rule 7. It gives back what each wanted shard held, for any data, and whatever its buffers held
+  before. That assumes that the survivors are intact, and that their parity was made with the matrix
+  that you give. **A wrong or altered matrix isn't noticed,** even in a saved output.
+- Rule 8. Each shard in `reads` is a survivor. The steps write only to the wanted shards and to
+  scratch, and read only those and the shards in `reads`.
+- Rule 9. A shard is called beyond repair only if you wanted it, and the survivors really don't
+  determine it.
 
-Two stages of the tuned search are proved too. Scaling gives only allowed factors, and the entries
-that those make. Reusing outputs keeps each row's value, and reads only outputs that are finished.
+**Partly proved, of the speeds** (rule 6). The parity is checked on every timed run. It's proved
+that this check passes only right parity, and that no time counts until a check of its own has
+passed. The benchmark is proved to be given the printed schedule, but that it times that schedule is
+only tested.
 
-For the speeds (rule 6), it's proved that the parity checker passes only memory in which every word
-of parity is right, that no time counts until a check of its own has passed, and that the benchmark
-is given the schedule that was printed. **The parity is checked on every timed run,** with a panic
-if it's wrong.
+**If a check fails,** the program has a bug:
+- A schedule that fails is replaced by the direct method, which is proved to keep rules 1 to 5. The
+  exit code is then 1, though the code that passes the failure on is only partly proved.
+- With `--plain`, there's no replacement, and no schedule is printed.
+- If a repair's algebra or a timed run's parity fails, the command panics.
 
-For a repair, rules 1 to 4 are proved of its own matrix, and so are these:
-- Rule 7. The schedule gives back what each wanted shard held under the code, for any data, and
-  whatever its outputs and scratch held before.
-- Rule 8. Each shard in `reads` is a survivor. The steps write only to the wanted shards' buffers
-  and to scratch, and read only those and the buffers of `reads`. Printing each buffer under its
-  shard's name is only tested.
-- Rule 9. Each shard that's called beyond repair is a wanted one, and differs between two sets of
-  data that give the same survivors.
-
-Those hold because **the elimination's answer is checked on every run,** with a panic if it fails.
-It's proved that those checks pass only right answers.
-
-**Where the proofs stop.** They're about calls that return. A panic inside the search, such as an
-index out of range or a temporary that has lost its buffer, still ends the command with no schedule.
-They start after the options, the lists of shards and the matrix or saved output are read, and end
-before the text is written.
+**Where the proofs stop.** They start after the options, the shards' names and the matrix or saved
+output are read, and end before the answer is turned into text. They don't promise an answer: a
+`--plain` run can be refused, and a panic in the search ends the command with no schedule.
 
 **Only tested:**
-- That the search's answer passes the checks, and is shorter than the direct method. Its packed
-  bits, pairs, ordering and buffers have no proofs of their own. The tests keep plain versions of
-  its scaling, reuse, pairs and ordering, which have to give the very same schedules. Schedules are
-  short, but not always the shortest.
-- That a repair's elimination passes its checks, that no undetermined shard is left out of the
-  message, and which choice wins. src/plain_choices.tests finds the choices by trying every factor.
-  test/repair.py has its own elimination, and follows the printed repairs by their shards' names.
-- That `--plain` takes a shard's name for the right row, that its search passes the checks, and its
-  refusals. test/plain.py compares it with dividing the columns by hand, follows the printed steps,
-  and repairs from the saved output.
-- Reading the input. Generated matrices and saved outputs are written in many layouts, and have to
-  be read back.
-- The printed text. Two separate models read it and follow it an XOR at a time: src/reader.tests on
-  generated matrices, and test/model.py on ones of up to 56 by 200 shards. Both take fields of 1 to
-  32 bits, with any irreducible polynomial.
+- Reading the input, including that `--plain` picks the row that you named. Generated matrices and
+  saved outputs are written in many layouts, and have to be read back.
+- The printed text, including each buffer's name and the figures under Cost. Two separate models
+  read it and follow it an XOR at a time: src/reader.tests on generated matrices, and test/model.py
+  on ones of up to 56 by 200 shards. Both take fields of 1 to 32 bits, with any irreducible
+  polynomial.
+- That the search's answer passes the checks, and is shorter than the direct method. Schedules are
+  short, but not always the shortest. The tests keep simple versions of the search's stages, which
+  have to give the very same schedules. Only two stages have proofs of their own: scaling, and
+  reusing finished outputs.
+- That `--plain` succeeds or is refused when it should be. test/plain.py compares it with dividing
+  the columns by hand, follows the printed steps, and repairs from the saved output.
+- That a repair is found whenever there is one, which survivors it reads, and that "can't rebuild"
+  leaves no undetermined shard out. src/plain_choices.tests finds the choices by trying every
+  factor. test/repair.py does its own algebra, and follows the printed repairs.
 - That the default polynomials are Jerasure's, that reducible ones are refused, and finding
   inverses. No proof relies on those, since each factor's inverse is checked on every run.
-- The engine that runs a schedule, and that the data is random, is left alone and is as large as is
-  shown. That the parity is checked after each run, against the right matrix, and is then wiped.
-  That each speed is in the row and column of its own run.
+- The rest of the benchmark. Its data is random, is left alone and is as large as is shown. The
+  parity is checked after each run, against the right matrix, and is then wiped. Each method runs
+  its own steps, and its speed is shown in its own row and column.
 - That one to four cores give the same schedule.
+
+For the exact statements, see src/rules.stet, src/repair_rules.stet, src/losses.stet and
+src/encoding.stet. They call none of the code that they judge.
 
 ## How long it takes
 On four cores, with `test/load.py`:
