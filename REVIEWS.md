@@ -40,3 +40,44 @@ README.md or NOTES.md allows each of these, but they could hurt a user. The wors
    with two Cauchy rows and then 12 local groups of five. `--lost d0,d5` reads 60 shards and takes
    1,389 XORs. Calling two more lost, by `--lost d0,d5,p12,p13 --want d0,d5`, reads 10 and takes 64.
    The ticket allowed any choice there. Is that still wanted for codes with local groups?
+
+## 2027-01-07, at bdfbe1d: no bug found
+
+This looked where the review above didn't, mostly on the release build:
+- Every loss of one to four shards in three 16-shard codes with local groups, with and without
+  `--want`, in 15,048 runs. Each repair gave back what the saved encoding steps had stored, chose as
+  my own model did, and matched `--scale off` on its matrix line for line. Each "can't rebuild" list
+  was right, and one of 5,000 names was printed whole.
+- The speeds, in 1,000 runs over 1 to 32 bits, with sizes at the edges of stripes and batches. The
+  byte counts were right, and the ratios fitted the rates. From 1M to 2G, a schedule that's just the
+  direct method got 0.99x to 1.02x.
+- Large codes with 1 to a million scratch buffers; LDPC, Hamming, simplex, polar, Hadamard and
+  banded matrices; three million tries, in flat memory; and wide repairs that compare many choices.
+  None panicked or fell back on the direct method. The slowest rebuilt two shards of 4,096 + 8 over
+  16 bits, in 65 seconds. The next took 17.
+- Repeated options, ways to write `--size`, Unicode spaces and line ends, and all 32 default
+  polynomials. Slow, nonblocking and closed streams, a file replaced during a run, and a repair
+  appended to its own input.
+
+### For the owner to decide
+These are allowed too, and come on top of the five above. The worst is first.
+
+1. **Encoding again with other search options gives another code.** Encode
+   examples/cauchy-10-4.txt, and the first row begins `135 33 158`. With `--scratch 2` it begins
+   `1 2 140`, and `--tries 1000` or `--seed 1` changes it too. `--lost d0` on the second output
+   gives wrong bytes from the first one's parity, with exit code 0. README.md says to pass
+   `--scale off` for a code that's in use. But on the original file that gives yet another code, and
+   on the saved output it says "line 1: entry 1 isn't a number", so the rows have to be copied out
+   by hand. Should encoding take a saved output, and keep its matrix?
+2. **Hexadecimal without `0x` is read as decimal, if it happens to have no letters.** RAID 6's row
+   `01 02 04 08 10 20 40 80` is such a case. Below a row of eight `01`s, `--lost d4,p0 --want d4`
+   gives the factors 221 167 83 …, where the hexadecimal row needs 216 173 71 …, with exit code 0. A
+   repair doesn't print the code that it read. Should an entry with a leading zero be refused?
+3. **A lost parity shard is encoded again, even where a few other parity shards give it.** Take 20
+   data shards, with p0 and p1 the XORs of each half, and p2 the XOR of all. `--lost p2` reads 20
+   shards and takes 152 XORs, where p0 ^ p1 reads 2 and takes 8. A 10 + 6 code with an implied
+   parity, which is designed for such repairs, reads 10 where 5 would do. The ticket asked for no
+   spare parity. Is that still wanted here?
+4. **A weak code gets no warning.** Take 6 + 5, with 2^(i * j) in row i and column j, the usual way
+   to extend RAID 6. It encodes with exit code 0, but the five losses `d0,d2,d5,p1,p2` are beyond
+   repair, and so are `d0,d3,d5,p2,p3`. Should there be a way to check a code before it's used?
