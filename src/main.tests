@@ -510,3 +510,20 @@ test "--plain is refused if it would cost more than the direct method" with scen
     )
   })
 }
+
+const needs_scale_off = "--lost: encoding may have scaled this matrix, so give its saved output, "
+  + "or --scale off if your parity is this very matrix's"
+
+test "a repair from a bare matrix needs --scale off" with scenarios {
+  with_tool(() => {
+    for (options, input) in [
+      ("--bits 3 --lost d1", "1 1 1\n1 2 3\n"),
+      ("--bits 3 --lost d1", "7 7 3\n6 1 7\n"),
+      ("--bits 1 --lost d2", local_groups),
+      ("--bits 1 --lost p2,d2,d0,d1 --want d2", local_groups),
+      ("--bits 1 --lost d2,d1,d0", local_groups),
+    ] {
+      expect run_command("{options} --size 0", input: input) == refused(needs_scale_off)
+    }
+  })
+}
