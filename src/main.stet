@@ -190,6 +190,11 @@ fn rebuild(options: Options) {
       and repair.keeps_rules(shown, given, asked, options.scratch)
   }
 
+  // A repair is only for a matrix that encoding printed, or would leave as it is.
+  claim before report.repair_text(_, _) {
+    options.scale is some(:off) or last saved.parse returned some(_)
+  }
+
   // The speeds are of the schedule that was printed.
   claim before benchmark.measure(matrix, timed, _, _) {
     last report.repair_text(shown, _) returned _

@@ -1,7 +1,7 @@
 // These tests run the real main on a simulated machine.
 import server/scenarios { CommandResult, run_command, start_command }
 import ./reader
-import ./samples { LargeSample, Sample }
+import ./samples { Damage, LargeSample, Sample }
 
 type FewBuffers = Int where 0 <= it <= 4
 
@@ -33,10 +33,16 @@ test "a file with comments, commas and hexadecimal is read" with scenarios {
   })
 }
 
+fn bare_text(matrix: Matrix) -> Text {
+  matrix.rows.map(row => row.map(element => "{element}").join(" ")).join("\n")
+}
+
+fn field_options(field: Field) -> Text { "-w {field.width} -p {field.polynomial}" }
+
 fn expect_rules(matrix: Matrix, scratch: Size, scale: Freedom, seed: u32) {
   (width, polynomial) = (matrix.field.width, Int(matrix.field.polynomial))
   given = matrix.rows.map(row => row.map(element => Int(element)))
-  input = given.map(row => row.map(element => "{element}").join(" ")).join("\n")
+  input = bare_text(matrix)
   with_tool(() => {
     options = "-w {width} -p {polynomial} -s {scratch} --scale {scale.name} --seed {seed}"
     ran = run_command("{options} -t 1 --size 0", input: input)
@@ -524,6 +530,26 @@ test "a repair from a bare matrix needs --scale off" with scenarios {
       ("--bits 1 --lost d2,d1,d0", local_groups),
     ] {
       expect run_command("{options} --size 0", input: input) == refused(needs_scale_off)
+    }
+  })
+}
+
+test "adding --lost to an encoding command repairs its code, or is refused" (
+  sample: Sample,
+  damage: Damage,
+) with scenarios {
+  given = sample.matrix()
+  lost = "--lost {shards.names(damage.request(given).lost).replace(" ", ",")}"
+  options = "{field_options(given.field)} -t 1 --size 0"
+  with_tool(() => {
+    for scaling in ["", " --scale both", " --scale rows", " --scale off", " --plain p0"] {
+      encoded = run_command(options + scaling, input: bare_text(given))
+      repaired = run_command("{options}{scaling} {lost}", input: bare_text(given))
+      if repaired.exit_code == 2 {
+        expect repaired.stdout == "" and scaling != " --scale off"
+      } else {
+        expect repaired == run_command("{options} {lost}", input: encoded.stdout)
+      }
     }
   })
 }
