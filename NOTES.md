@@ -1,10 +1,7 @@
 # Notes
 
 ## Open questions
-- Should `--plain` be let off rule 2? It fixes the columns' factors, which can make the other rows
-  so much denser that the best schedule found has more XORs than the direct method on the given
-  matrix. The ticket doesn't name that rule, so it's kept, and such a run is refused with exit code
-  2. The other way is to hold `--plain` only to the direct method on the printed matrix.
+None.
 
 ## Rules that must always hold
 1. The schedule gives me exactly the parity of the printed matrix, whatever my data is, and whatever
@@ -22,6 +19,7 @@
 9. I'm told that a shard can't be rebuilt only if the survivors really don't determine it.
 10. Whenever a run with `--plain` succeeds, that shard is the plain XOR of the data shards that have
     a nonzero entry in its row of my matrix, whatever my data is.
+11. Adding `--lost` to the command that I encoded with never repairs a different code.
 
 Rules 1 to 4 and 6 hold for a repair too, with the shards that it reads as the data, and those that
 it rebuilds as the parity. Its matrix is never scaled.
@@ -55,6 +53,8 @@ it rebuilds as the parity. Its matrix is never scaled.
 - A shard is written just as it's printed, so `D1`, `d01`, a space and a spare comma are refused.
 - A second `--lost` or `--want` adds to the first, so that no lost shard is taken for a survivor.
 - `--want` without `--lost` is refused.
+- A bare matrix with no `--scale off` is refused after any other mistake in the options, the matrix
+  or the shards' names, but before a shard is called beyond repair.
 - Where any choice will do, the surviving parity shards are taken from p0 up, leaving out each that
   tells nothing new about the lost data, and then each that no wanted shard needs.
 - Each choice that's searched gets the default tries of its own matrix. If the checks refuse the

@@ -87,8 +87,10 @@ fn read_matrix(options: Options) -> Matrix {
   parse_matrix(read_input(options), field)
 }
 
-// The code for a repair is a matrix, or a saved output, which has its own field.
-fn read_code(options: Options) -> Matrix {
+// The code for a repair is a bare matrix, or a saved output, which has its own field.
+data Code { matrix: Matrix, is_saved: Bool }
+
+fn read_code(options: Options) -> Code {
   text = read_input(options)
   printed = saved.parse(text) catch e {
     fail Failure.bad_input(match e {
@@ -97,7 +99,8 @@ fn read_code(options: Options) -> Matrix {
     })
   }
 
-  code = printed else return parse_matrix(text, chosen_field(options))
+  code = printed
+    else return Code { matrix: parse_matrix(text, chosen_field(options)), is_saved: false }
   field = code.field
   if options.bits is some(width) and width != field.width {
     fail Failure.bad_input("--bits: the saved output has {field.width}")
@@ -107,7 +110,7 @@ fn read_code(options: Options) -> Matrix {
     fail Failure.bad_input("--polynomial: the saved output has 0x{field.polynomial.hex(1)}")
   }
 
-  code
+  Code { matrix: code, is_saved: true }
 }
 
 fn print(text: Str) {
@@ -187,7 +190,7 @@ fn rebuild(options: Options) {
     limit == options.scratch
       and last read_code returned given
       and last shards.parse_request returned asked
-      and repair.keeps_rules(shown, given, asked, options.scratch)
+      and repair.keeps_rules(shown, given.matrix, asked, options.scratch)
   }
 
   // A repair is only for a matrix that encoding printed, or would leave as it is.
@@ -215,11 +218,20 @@ fn rebuild(options: Options) {
 
   size = chosen_size(options)
   code = read_code(options)
-  request = shards.parse_request(code, options.lost, options.want) catch e {
+  request = shards.parse_request(code.matrix, options.lost, options.want) catch e {
     fail Failure.bad_input(e.message)
   }
 
-  planned = repair.plan(code, request, options.scratch, options.tries, options.seed) catch e {
+  if not code.is_saved and options.scale is not some(:off) {
+    fail Failure.bad_input(
+      "--lost: encoding may have scaled this matrix, so give its saved output, "
+        + "or --scale off if your parity is this very matrix's"
+    )
+  }
+
+  planned = repair.plan(
+    code.matrix, request, options.scratch, options.tries, options.seed,
+  ) catch e {
     fail Failure.beyond_repair("can't rebuild {shards.names(e.undetermined)}")
   }
 

@@ -166,7 +166,7 @@ test "a repair reads only the local group" with scenarios {
       scratch buffers         0 of 16 allowed
 
     """
-  expect_output("--bits 1 --lost d2 --size 0", local_groups, output)
+  expect_output("--bits 1 --scale off --lost d2 --size 0", local_groups, output)
 }
 
 test "a wanted shard is rebuilt though other lost ones can't be" with scenarios {
@@ -188,7 +188,7 @@ test "a wanted shard is rebuilt though other lost ones can't be" with scenarios 
       scratch buffers         0 of 16 allowed
 
     """
-  expect_output("--bits 1 --lost p2,d2,d0,d1 --want d2 --size 0", local_groups, output)
+  expect_output("--bits 1 --scale off --lost p2,d2,d0,d1 --want d2 --size 0", local_groups, output)
 }
 
 test "the choice with the shortest schedule wins" with scenarios {
@@ -214,7 +214,7 @@ test "the choice with the shortest schedule wins" with scenarios {
       scratch buffers         1 of 16 allowed
 
     """
-  expect_output("--bits 3 --lost d1 --size 0", "7 7 3\n6 1 7\n", output)
+  expect_output("--bits 3 --scale off --lost d1 --size 0", "7 7 3\n6 1 7\n", output)
 }
 
 test "a repair that reads nothing clears its packets, and isn't timed" with scenarios {
@@ -236,22 +236,22 @@ test "a repair that reads nothing clears its packets, and isn't timed" with scen
 
     """
   expect_output("--bits 1 --scale off --lost p1 --size 0", "1 1\n0 0\n", output)
-  expect_output("--bits 1 --lost p1", "1 1\n0 0\n", output)
+  expect_output("--bits 1 --scale off --lost p1", "1 1\n0 0\n", output)
 }
 
 test "a loss that's beyond repair names the wanted shards that are undetermined" with scenarios {
   with_tool(() => {
-    expect run_command("--bits 1 --lost d2,d1,d0 --size 0", input: local_groups)
+    expect run_command("--bits 1 --scale off --lost d2,d1,d0 --size 0", input: local_groups)
       == CommandResult { exit_code: 4, stderr: "xorsched: can't rebuild d0 d1\n" }
-    expect run_command("--bits 1 --lost d2,d1,d0 --want d2,d1", input: local_groups)
+    expect run_command("--bits 1 --scale off --lost d2,d1,d0 --want d2,d1", input: local_groups)
       == CommandResult { exit_code: 4, stderr: "xorsched: can't rebuild d1\n" }
   })
 }
 
 test "a repair's speeds follow its schedule" with scenarios {
   with_tool(() => {
-    timed = run_command("in -w 2 --lost d0 --size 3K")
-    untimed = run_command("in -w 2 --lost d0 --size 0")
+    timed = run_command("in -w 2 --scale off --lost d0 --size 3K")
+    untimed = run_command("in -w 2 --scale off --lost d0 --size 0")
     expect timed.exit_code == 0
     expect timed.stdout.starts_with("{untimed.stdout}\nSpeed (on 3,072 random bytes")
   })
@@ -349,7 +349,7 @@ test "an output is only read for a repair, and only if it's an encoding run's" w
       == refused("line 1: entry 1 isn't a number such as 29 or 0x1d")
     expect run_command("--lost d0", input: saved_output.lines()[..2].join("\n"))
       == refused("the saved output is cut off before its Schedule heading")
-    expect run_command("--lost d0", input: run_command("in --lost d0 --size 0").stdout)
+    expect run_command("--lost d0", input: run_command("in --scale off --lost d0 --size 0").stdout)
       == refused("this is a repair's output, so give an encoding run's, or the code's matrix")
   })
 }
