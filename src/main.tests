@@ -553,3 +553,14 @@ test "adding --lost to an encoding command repairs its code, or is refused" (
     }
   })
 }
+
+const wrong_steps = "the saved output is damaged: its steps don't compute its matrix"
+
+test "a saved output whose steps contradict its matrix is refused" with scenarios {
+  with_tool(() => {
+    expect run_command("--lost d1 --size 0", input: saved_output.replace("  4 2 5\n", ""))
+      == refused(wrong_steps)
+    altered = saved_output.replace("4 2 5", "4 2 6")
+    expect run_command("--lost d1,p1 --want d1 --size 0", input: altered) == refused(wrong_steps)
+  })
+}
