@@ -1,3 +1,4 @@
+import random { Rng }
 import ./optimizer { Search }
 import ./repair
 import ./report
@@ -53,4 +54,37 @@ test "a damaged row is reported with its line in the file" {
   expect parse(
     "\nMatrix over GF(2^2), polynomial 0x7\n  1 1\n  1 4\n\nScaling\n\nSchedule"
   ) fails matrix.BadMatrix.outside_field(4, 2, 3)
+}
+
+type Slip = drop_line | repeat_line | swap_lines | change_digit | cut_off
+
+fn with_slip(output: Str, slip: Slip, edit rng: Rng) -> Text {
+  var lines = output.lines()
+  line = rng.below(lines.size)
+  match slip {
+    :drop_line => _ = lines.remove(line)
+    :repeat_line => lines.insert(line, lines[line])
+    :swap_lines => lines.swap(line, rng.below(lines.size))
+    :change_digit => {
+      digits = List.filled_by(output.size, at => at).filter(at => output[at].is_digit())
+      at = digits[rng.below(digits.size)]
+      return "{output[..at]}{rng.below(10)}{output[at + 1..]}"
+    }
+    :cut_off => return output[..rng.below(output.size)]
+  }
+
+  lines.join("\n")
+}
+
+// This compares bits, since a matrix of 0s and 1s gives the same parity with any polynomial.
+test "no slip turns a saved output into another code's" (sample: Sample) {
+  found = optimizer.optimize(sample.matrix(), one_try)
+  output = report.solution_text(sample.matrix(), found, 1)
+  var rng = random.new(sample.seed)
+  for slip in Slip.all {
+    for _ in 0..5 {
+      opened = parse(with_slip(output, slip, edit rng)) catch _ { continue }
+      if opened is some(code) { expect code.to_bits() == found.matrix.to_bits() }
+    }
+  }
 }
