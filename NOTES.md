@@ -20,6 +20,7 @@ None.
 10. Whenever a run with `--plain` succeeds, that shard is the plain XOR of the data shards that have
     a nonzero entry in its row of my matrix, whatever my data is.
 11. Adding `--lost` to the command that I encoded with never repairs a different code.
+12. A saved output is accepted only if its steps compute exactly its matrix.
 
 Rules 1 to 4 and 6 hold for a repair too, with the shards that it reads as the data, and those that
 it rebuilds as the parity. Its matrix is never scaled.
@@ -59,6 +60,14 @@ it rebuilds as the parity. Its matrix is never scaled.
   tells nothing new about the lost data, and then each that no wanted shard needs.
 - Each choice that's searched gets the default tries of its own matrix. If the checks refuse the
   search's answer for any of them, the output is that choice's direct method, with exit code 1.
-- A saved output may have any of the matrix's line ends, and comments and blank lines. Its factors
-  and steps aren't read. It's refused if it has no Scaling section, as it may then be the rest of a
-  repair's output, or if it has a second matrix, as either might be the code.
+
+## Other rules of a saved output
+- It may have any of the matrix's line ends, comments, blank lines and any indentation, even tabs.
+- It's refused if it has no Scaling section, as it may then be the rest of a repair's output, or if
+  it has a second matrix, as either might be the code.
+- It's also called damaged if its field or its matrix can't be read, or it ends before its steps.
+- Every line from its Schedule heading to its Cost heading has to be a step. With no Cost heading,
+  the steps end with the last paragraph that has an `=` in it, before any Speed heading.
+- A buffer is written just as it's printed, but scratch buffers may have any numbers.
+- Steps are wrong if they rely on what parity or scratch held before, or if one would overwrite its
+  own source when taken an XOR at a time, as `t0 = d0.0 ^ t0` does.

@@ -92,16 +92,10 @@ data Code { matrix: Matrix, is_saved: Bool }
 
 fn read_code(options: Options) -> Code {
   text = read_input(options)
-  printed = saved.parse(text) catch e {
-    fail Failure.bad_input(match e {
-      saved.BadOutput(problem) => "{problem.message}"
-      matrix.BadMatrix(problem) => "{problem}"
-    })
-  }
-
-  code = printed
+  printed = saved.parse(text) catch e { fail Failure.bad_input("{e}") }
+  output = printed
     else return Code { matrix: parse_matrix(text, chosen_field(options)), is_saved: false }
-  field = code.field
+  field = output.matrix.field
   if options.bits is some(width) and width != field.width {
     fail Failure.bad_input("--bits: the saved output has {field.width}")
   }
@@ -110,7 +104,7 @@ fn read_code(options: Options) -> Code {
     fail Failure.bad_input("--polynomial: the saved output has 0x{field.polynomial.hex(1)}")
   }
 
-  Code { matrix: code, is_saved: true }
+  Code { matrix: output.matrix, is_saved: true }
 }
 
 fn print(text: Str) {

@@ -348,7 +348,7 @@ test "an output is only read for a repair, and only if it's an encoding run's" w
     expect run_command("", input: saved_output)
       == refused("line 1: entry 1 isn't a number such as 29 or 0x1d")
     expect run_command("--lost d0", input: saved_output.lines()[..2].join("\n"))
-      == refused("the saved output is cut off before its Schedule heading")
+      == refused("the saved output is cut off before its Schedule heading, so it's damaged")
     expect run_command("--lost d0", input: run_command("in --scale off --lost d0 --size 0").stdout)
       == refused("this is a repair's output, so give an encoding run's, or the code's matrix")
   })
@@ -559,8 +559,33 @@ const wrong_steps = "the saved output is damaged: its steps don't compute its ma
 test "a saved output whose steps contradict its matrix is refused" with scenarios {
   with_tool(() => {
     expect run_command("--lost d1 --size 0", input: saved_output.replace("  4 2 5\n", ""))
-      == refused(wrong_steps)
+      == refused("the saved output is damaged: line 11 isn't a step on its code's packets")
     altered = saved_output.replace("4 2 5", "4 2 6")
     expect run_command("--lost d1,p1 --want d1 --size 0", input: altered) == refused(wrong_steps)
   })
+}
+
+test "a saved output opens with no Cost section, and with less scratch than it used"
+    with scenarios {
+  output = """
+    Repair
+      rebuilds  d1
+      reads     d0 d2 p1
+
+    Matrix over GF(2^3), polynomial 0xb
+      1 1 1
+
+    Schedule (dJ.B is packet B of data shard J, pI.B is parity, tN is scratch)
+      d1.0 = d0.0 ^ d2.0 ^ p1.0
+      d1.1 = d0.1 ^ d2.1 ^ p1.1
+      d1.2 = d0.2 ^ d2.2 ^ p1.2
+
+    Cost (the schedule was checked symbolically against the matrix above)
+      XORs, direct as given   6
+      XORs, direct as scaled  6
+      XORs in the schedule    6
+      scratch buffers         0 of 0 allowed
+
+    """
+  expect_output("--lost d1 --scratch 0 --size 0", saved_output.cut_text("\nCost").0, output)
 }

@@ -14,9 +14,7 @@ pub fn solution_text(given: Matrix, found: Solution, scratch_limit: Size) -> Tex
       columns  {found.scaling.columns.map(factor => "{factor}").join(" ")}
 
     """
-  inputs = List.filled_by(given.columns, number => Shard.data(number))
-  outputs = List.filled_by(given.rows.size, number => Shard.parity(number))
-  steps = schedule_text(found.plan, given.field.width, inputs + outputs)
+  steps = schedule_text(found.plan, given.field.width, shards.all(given))
   [matrix_text(found.matrix), scaling, steps, cost_text(given, found, scratch_limit)].join("\n")
 }
 
@@ -62,8 +60,7 @@ fn matrix_text(matrix: Matrix) -> Text {
 fn schedule_text(plan: Schedule, width: Width, touched: [Shard]) -> Text {
   require touched.size * width == plan.inputs + plan.outputs
 
-  names = touched.flat_map(shard => List.filled_by(width, packet => "{shard.name()}.{packet}"))
-    + List.filled_by(plan.scratch, number => "t{number}")
+  names = shards.packet_names(touched, width) + List.filled_by(plan.scratch, number => "t{number}")
   var text = "Schedule (dJ.B is packet B of data shard J, pI.B is parity, tN is scratch)\n"
   for step in plan.steps {
     adds_to_target = step.sources.size > 1 and step.sources[0] == step.target

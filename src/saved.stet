@@ -1,19 +1,45 @@
 // Reads the code back from the saved output of an encoding run.
+import ./check
 import ./field { Field, Width }
-import ./matrix { Matrix }
+import ./matrix { BadMatrix, Matrix }
+import ./rules
+import ./schedule { Schedule, Step }
+import ./shards
 
-pub table BadOutput | message: LogLine {
-  of_a_repair       | "this is a repair's output, so give an encoding run's, or the code's matrix"
-  cut_off           | "the saved output is cut off before its Schedule heading"
-  no_scaling        | "the saved output has no Scaling section, so it isn't an encoding run's"
-  two_matrices      | "the saved output has more than one matrix"
-  bad_field         | "the saved output's Matrix heading doesn't give a field"
+pub type Output { pub readonly matrix: Matrix, pub readonly plan: Schedule }
+  // The steps compute exactly the matrix, and write to no data.
+  claim rules.gives_parity(@plan, @matrix) and rules.keeps_to_buffers(@plan, @plan.scratch)
+
+pub type BadOutput =
+  | of_a_repair
+  | cut_off
+  | no_scaling
+  | two_matrices
+  | bad_field
+  | bad_matrix(BadMatrix)
+  | bad_step(line: Int)
+  | wrong_steps
+
+pub BadOutput is Shown {
+  fn text(self) -> LogLine {
+    match self {
+      :of_a_repair => "this is a repair's output, so give an encoding run's, or the code's matrix"
+      :cut_off => "the saved output is cut off before its Schedule heading, so it's damaged"
+      :no_scaling => "the saved output has no Scaling section, so it isn't an encoding run's"
+      :two_matrices => "the saved output has more than one matrix"
+      :bad_field => "the saved output's Matrix heading doesn't give a field, so it's damaged"
+      :bad_matrix(problem) => "the saved output is damaged: {problem}"
+      :bad_step(line) =>
+        "the saved output is damaged: line {line} isn't a step on its code's packets"
+      :wrong_steps => "the saved output is damaged: its steps don't compute its matrix"
+    }
+  }
 }
 
 const matrix_heading = "Matrix over GF(2^"
 
 // Returns none if the text doesn't begin as an output does.
-pub fn parse(text: Str) -> Matrix? {
+pub fn parse(text: Str) -> Output? {
   lines = matrix.content_lines(text).map(line => "{line.trim()}")
   top = try lines.find_where(line => not line.is_empty())
   if lines[top] == "Repair" { fail BadOutput.of_a_repair }
@@ -26,7 +52,18 @@ pub fn parse(text: Str) -> Matrix? {
   field = parse_field(heading) else fail BadOutput.bad_field
 
   // The blank lines give a mistake in a row the line number that it has in the file.
-  matrix.parse("\n".repeat(top + 1) + lines[top + 1..end].join("\n"), field)
+  code = matrix.parse("\n".repeat(top + 1) + lines[top + 1..end].join("\n"), field) catch e {
+    fail BadOutput.bad_matrix(e)
+  }
+
+  checked(code, parse_schedule(lines, steps + 1, code))
+}
+
+fn checked(take code: Matrix, take plan: Schedule) -> Output {
+  bits = code.to_bits()
+  if not check.passes(plan, bits) { fail BadOutput.wrong_steps }
+  proof rules.right_bits_give_parity(plan, bits, code)
+  Output { matrix: code, plan }
 }
 
 // Reads the rest of the heading, such as "8), polynomial 0x11d".
@@ -35,4 +72,51 @@ fn parse_field(text: Str) -> Field? {
   width = try Width.of(try bits.parse_digits(10))
   polynomial = try matrix.parse_number(try rest)
   Field.with_polynomial(width, u64(polynomial)) catch _ { return none }
+}
+
+// Reads the steps that begin at lines[first].
+fn parse_schedule(lines: [Text], first: Size, code: Matrix) -> Schedule {
+  width = code.field.width
+  var buffers = Map<Text, Size>(), steps = List<Step>()
+  for number, name in shards.packet_names(shards.all(code), width) { buffers[name] = number }
+  for at, line in step_lines(lines[first..]) {
+    if line.is_empty() { continue }
+    steps.push(parse_step(line, edit buffers) else fail BadOutput.bad_step(first + at + 1))
+  }
+
+  (inputs, outputs) = (code.columns * width, code.rows.size * width)
+  Schedule { inputs, outputs, scratch: buffers.size - inputs - outputs, steps }
+}
+
+// The steps run to the Cost heading, past any blank lines. That heading may be missing or damaged,
+// and then they end with the last paragraph that has an = in it.
+fn step_lines(rest: [Text]) -> [Text] {
+  lines = rest[..rest.find_where(line => line.starts_with("Speed")) else rest.size]
+  if lines.find_where(line => line.starts_with("Cost")) is some(cost) { return lines[..cost] }
+  var end = lines.find_last_where(line => line.has('=')) else 0
+  while end < lines.size and not lines[end].is_empty() { end += 1 }
+  lines[..end]
+}
+
+// Reads "a = b ^ c", "a ^= b ^ c" or "a = 0".
+fn parse_step(line: Str, edit buffers: Map<Text, Size>) -> Step? {
+  (left, some(sum)) = line.cut('=') else return none
+  target = try parse_buffer(left.trim_suffix("^").trim(), edit buffers)
+  var sources = List<Size>()
+  if left.ends_with("^") {
+    sources.push(target)
+  } else if sum.trim() == "0" {
+    return Step { target, sources }
+  }
+
+  for name in sum.split('^') { sources.push(try parse_buffer(name.trim(), edit buffers)) }
+  Step { target, sources }
+}
+
+// Scratch buffers are numbered as they appear, so a name such as t99999999999 takes no more memory.
+fn parse_buffer(name: Str, edit buffers: Map<Text, Size>) -> Size? {
+  if buffers.get(name) is some(buffer) { return buffer }
+  number = try name.strip_prefix("t")?.parse_digits(10)
+  if name != "t{number}" { return none }
+  buffers.get_or_insert(name, buffers.size)
 }

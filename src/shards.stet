@@ -1,4 +1,5 @@
 // A code's shards, and which of them a repair is asked for.
+import ./field { Width }
 import ./matrix { Matrix }
 
 pub type Shard = data(Size) | parity(Size)
@@ -11,6 +12,15 @@ pub fn Shard.name(self) -> Text {
 }
 
 pub fn names(shards: [Shard]) -> Text { shards.map(shard => shard.name()).join(" ") }
+
+pub fn packet_names(shards: [Shard], width: Width) -> List<Text> {
+  shards.flat_map(shard => List.filled_by(width, packet => "{shard.name()}.{packet}"))
+}
+
+pub fn all(code: Matrix) -> List<Shard> {
+  List.filled_by(code.columns, number => Shard.data(number))
+    + List.filled_by(code.rows.size, number => Shard.parity(number))
+}
 
 // Data goes first, by number.
 pub fn in_order(shards: [Shard]) -> List<Shard> { shards.sorted_by(shard => shard.place()) }
