@@ -589,3 +589,31 @@ test "a saved output opens with no Cost section, and with less scratch than it u
     """
   expect_output("--lost d1 --scratch 0 --size 0", saved_output.cut_text("\nCost").0, output)
 }
+
+test "encoding a saved output keeps its matrix" with scenarios {
+  output = """
+    Matrix over GF(2^3), polynomial 0xb
+      4 2 5
+      1 1 1
+
+    Scaling (each entry is the given one times its row's factor and its column's)
+      rows     1 1
+      columns  1 1 1
+
+    Schedule (dJ.B is packet B of data shard J, pI.B is parity, tN is scratch)
+      p0.0 = d0.1 ^ d1.2 ^ d2.0 ^ d2.1
+      p0.2 = d0.0 ^ d0.2 ^ d1.1 ^ d2.0
+      p1.0 = d0.0 ^ d1.0 ^ d2.0
+      p1.1 = d0.1 ^ d1.1 ^ d2.1
+      p1.2 = d0.2 ^ d1.2 ^ d2.2
+      p0.1 = d0.1 ^ d1.0 ^ p1.2
+
+    Cost (the schedule was checked symbolically against the matrix above)
+      XORs, direct as given   16
+      XORs, direct as scaled  16
+      XORs in the schedule    14
+      scratch buffers         0 of 0 allowed
+
+    """
+  expect_output("--scratch 0 --size 0", saved_output, output)
+}
