@@ -12,6 +12,7 @@ import ./report
 import ./scaling { Freedom }
 import ./shards
 import ./saved
+import ./rules
 
 // Turns an erasure code's matrix into a short sequence of buffer XORs. With --lost, they rebuild
 // lost shards, and FILE may be the saved output of an encoding run.
@@ -128,6 +129,16 @@ fn encode(options: Options) {
     read_matrix returned matrix
       and limit == options.scratch
       and optimizer.keeps_rules(shown, matrix, options.scratch, options.scale else :both)
+  }
+
+  // From a saved output, the matrix stays, and the old and new steps give the same parity.
+  claim before report.solution_text(_, shown, _) {
+    last saved.parse returned parsed
+      and if parsed is some(output) {
+        shown.matrix == output.matrix
+          and rules.gives_parity(output.plan, output.matrix)
+          and rules.gives_parity(shown.plan, output.matrix)
+      }
   }
 
   // With --plain, nothing is printed unless the shard that it names is a plain XOR.

@@ -617,3 +617,20 @@ test "encoding a saved output keeps its matrix" with scenarios {
     """
   expect_output("--scratch 0 --size 0", saved_output, output)
 }
+
+test "encoding a saved output is --scale off on its matrix, whatever the search's options" (
+  sample: Sample,
+  scratch: FewBuffers,
+) with scenarios {
+  given = sample.matrix()
+  (field, options) = (field_options(given.field), "-s {scratch} -t 2 --seed {sample.seed} --size 0")
+  with_tool(() => {
+    first = run_command("{field} -t 1 --size 0", input: bare_text(given)).stdout
+    rows = reader.section(first, "Matrix").join("\n")
+    by_hand = run_command("{options} {field} --scale off", input: rows)
+    expect by_hand.exit_code == 0
+    for others in ["", " --scale off", " {field}"] {
+      expect run_command(options + others, input: first) == by_hand
+    }
+  })
+}
