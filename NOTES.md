@@ -21,6 +21,7 @@ None.
     a nonzero entry in its row of my matrix, whatever my data is.
 11. Adding `--lost` to the command that I encoded with never repairs a different code.
 12. A saved output is accepted only if its steps compute exactly its matrix.
+13. Encoding from a saved output gives exactly the parity that the saved steps gave.
 
 Rules 1 to 4 and 6 hold for a repair too, with the shards that it reads as the data, and those that
 it rebuilds as the parity. Its matrix is never scaled.

@@ -79,23 +79,18 @@ fn read_input(options: Options) -> Text {
   input.utf8_lossy()
 }
 
-fn parse_matrix(text: Str, field: Field) -> Matrix {
+fn parse_bare_matrix(text: Str, options: Options) -> Matrix {
+  field = chosen_field(options)
   matrix.parse(text, field) catch e { fail Failure.bad_input("{e}") }
 }
 
-fn read_matrix(options: Options) -> Matrix {
-  field = chosen_field(options)
-  parse_matrix(read_input(options), field)
-}
-
-// The code for a repair is a bare matrix, or a saved output, which has its own field.
+// The input is a bare matrix, or a saved output, which has its own field.
 data Code { matrix: Matrix, is_saved: Bool }
 
 fn read_code(options: Options) -> Code {
   text = read_input(options)
-  printed = saved.parse(text) catch e { fail Failure.bad_input("{e}") }
-  output = printed
-    else return Code { matrix: parse_matrix(text, chosen_field(options)), is_saved: false }
+  parsed = saved.parse(text) catch e { fail Failure.bad_input("{e}") }
+  output = parsed else return Code { matrix: parse_bare_matrix(text, options), is_saved: false }
   field = output.matrix.field
   if options.bits is some(width) and width != field.width {
     fail Failure.bad_input("--bits: the saved output has {field.width}")
@@ -106,6 +101,18 @@ fn read_code(options: Options) -> Code {
   }
 
   Code { matrix: output.matrix, is_saved: true }
+}
+
+// A saved output's parity may already be stored, so its matrix is never scaled again.
+fn chosen_freedom(options: Options, code: Code) -> Freedom {
+  if not code.is_saved { return options.scale else :both }
+  reason = "it can't go with a saved output, whose parity has to stay the same"
+  if not options.plain.is_empty() { fail Failure.bad_input("--plain: {reason}") }
+  if options.scale is some(scale) and scale is not :off {
+    fail Failure.bad_input("--scale {scale.name}: {reason}")
+  }
+
+  :off
 }
 
 fn print(text: Str) {
@@ -126,7 +133,8 @@ fn run(options: Options) {
 fn encode(options: Options) {
   // What's printed keeps the rules, for the matrix that was read and the options that were given.
   claim before report.solution_text(matrix, shown, limit) {
-    read_matrix returned matrix
+    last read_code returned input
+      and input.matrix == matrix
       and limit == options.scratch
       and optimizer.keeps_rules(shown, matrix, options.scratch, options.scale else :both)
   }
@@ -160,9 +168,10 @@ fn encode(options: Options) {
 
   if not options.want.is_empty() { fail Failure.bad_input("--want: it needs --lost") }
   size = chosen_size(options)
-  given = read_matrix(options)
+  code = read_code(options)
+  given = code.matrix
   tries = options.tries else optimizer.default_tries(given)
-  freedom = options.scale else :both
+  freedom = chosen_freedom(options, code)
   search = Search { scratch: options.scratch, freedom, tries, seed: options.seed }
   found = match options.plain.first() {
     some(name) => optimize_with_plain_shard(given, name, search)

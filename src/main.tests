@@ -327,29 +327,30 @@ test "a saved output gives the code of a repair" with scenarios {
 }
 
 test "an explicit field has to agree with a saved output's" with scenarios {
+  job = each("--lost d0 --size 0", "--size 0")
   with_tool(() => {
-    plain = run_command("--lost d0 --size 0", input: saved_output)
+    plain = run_command(job, input: saved_output)
     expect plain.exit_code == 0
     for field in ["-w 3", "-p 11", "-w 3 -p 0xB"] {
-      expect run_command("{field} --lost d0 --size 0", input: saved_output) == plain
+      expect run_command("{field} {job}", input: saved_output) == plain
     }
 
-    expect run_command("--bits 8 --lost d0 --size 0", input: saved_output)
+    expect run_command("--bits 8 {job}", input: saved_output)
       == refused("--bits: the saved output has 3")
     for polynomial in ["0xd", "0x11d"] {
-      expect run_command("-p {polynomial} --lost d0", input: saved_output)
+      expect run_command("-p {polynomial} {job}", input: saved_output)
         == refused("--polynomial: the saved output has 0xb")
     }
   })
 }
 
-test "an output is only read for a repair, and only if it's an encoding run's" with scenarios {
+test "an output is only read if it's an encoding run's, with all its steps" with scenarios {
+  job = each("--lost d0", "--size 0")
   with_tool(() => {
-    expect run_command("", input: saved_output)
-      == refused("line 1: entry 1 isn't a number such as 29 or 0x1d")
-    expect run_command("--lost d0", input: saved_output.lines()[..2].join("\n"))
+    expect run_command(job, input: saved_output.lines()[..2].join("\n"))
       == refused("the saved output is cut off before its Schedule heading, so it's damaged")
-    expect run_command("--lost d0", input: run_command("in --scale off --lost d0 --size 0").stdout)
+    expect run_command(job, input: saved_output.cut_text("  p0.1 =").0) == refused(wrong_steps)
+    expect run_command(job, input: run_command("in --scale off --lost d0 --size 0").stdout)
       == refused("this is a repair's output, so give an encoding run's, or the code's matrix")
   })
 }
@@ -631,6 +632,16 @@ test "encoding a saved output is --scale off on its matrix, whatever the search'
     expect by_hand.exit_code == 0
     for others in ["", " --scale off", " {field}"] {
       expect run_command(options + others, input: first) == by_hand
+    }
+  })
+}
+
+test "an option that would scale a saved output is refused by name" with scenarios {
+  reason = "it can't go with a saved output, whose parity has to stay the same"
+  with_tool(() => {
+    expect run_command("--plain p1 --size 0", input: saved_output) == refused("--plain: {reason}")
+    for option in ["--scale both", "--scale rows"] {
+      expect run_command(option, input: saved_output) == refused("{option}: {reason}")
     }
   })
 }
