@@ -645,3 +645,10 @@ test "an option that would scale a saved output is refused by name" with scenari
     }
   })
 }
+
+test "hexadecimal with leading zeros isn't taken for decimal" with scenarios {
+  with_tool(() => {
+    expect run_command("--scale off --size 0", input: "1 1 1 1 1 1 1 1\n01 02 04 08 10 20 40 80\n")
+      == refused("line 2: entry 1 has a leading zero, and each hexadecimal entry needs 0x")
+  })
+}
