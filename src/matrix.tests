@@ -45,6 +45,18 @@ test "a matrix is read back as it was, however it's laid out" (sample: Sample, s
   expect parse(file_of(rows, edit rng), matrix.field) == matrix
 }
 
+// Nothing shows that an unpadded 10 was meant in another base, so that has to be taken as decimal.
+test "an entry with no 0x is read just if it's written as a decimal is printed" (entry: u8) {
+  word = Int(entry).to_radix(each(2, 8, 10, 16), each(1..5))
+  matrix = parse("1 {word}", Field.standard(32)) catch problem {
+    expect word.to_int().map(number => "{number}") != word
+    expect "{problem}".starts_with("line 1: entry 2 ") and "{problem}".contains("0x")
+    return
+  }
+
+  expect "{matrix.rows[0][1]}" == word
+}
+
 // There are at least two columns, since a row of one blank cell is just a blank line.
 test "a table with blank cells is refused, or each entry keeps its row and column" (seed: u32) {
   var rng = random.new(seed)
