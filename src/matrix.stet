@@ -12,6 +12,7 @@ pub type BadMatrix =
   | empty
   | blank_entry(line: Int, column: Int)
   | not_a_number(line: Int, column: Int)
+  | leading_zero(line: Int, column: Int)
   | outside_field(line: Int, column: Int, largest: Int)
   | uneven(line: Int, found: Size, expected: Size)
 
@@ -22,6 +23,8 @@ pub BadMatrix is Shown {
       :blank_entry(line, column) =>
         "line {line}: entry {column} is empty, and a zero has to be written as 0"
       :not_a_number(line, column) => "line {line}: entry {column} isn't a number such as 29 or 0x1d"
+      :leading_zero(line, column) =>
+        "line {line}: entry {column} has a leading zero, and each hexadecimal entry needs 0x"
       :outside_field(line, column, largest) =>
         "line {line}: entry {column} is above {largest}, the field's largest element"
       :uneven(line, found, expected) =>
@@ -72,6 +75,7 @@ fn parse_row(text: Str, line: Int, field: Field) -> List<u32> {
 
 fn parse_entry(word: Str, line: Int, column: Int, field: Field) -> u32 {
   number = parse_number(word) else fail BadMatrix.not_a_number(line, column)
+  if word.bytes is ['0', '0'..='9', ..] { fail BadMatrix.leading_zero(line, column) }
   if number >= field.order() {
     fail BadMatrix.outside_field(line, column, field.order() - 1)
   }

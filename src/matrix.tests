@@ -11,12 +11,15 @@ expect parse_bytes("1 2\n\n3") fails :uneven(3, 1, 2)
 expect parse_bytes("1 256") fails :outside_field(1, 2, 255)
 expect parse_bytes("1\n-1") fails :not_a_number(2, 1)
 expect parse_bytes("0x") fails :not_a_number(1, 1)
+expect parse_bytes("0 0x01 10 20").rows == [[0, 1, 10, 20]]
+expect parse_bytes("1, 00") fails :leading_zero(1, 2)
+expect parse_bytes("0400") fails :leading_zero(1, 1)
 
 fn one_of(choices: [Str], edit rng: Rng) -> Text { choices[rng.below(choices.size)] }
 
 fn spelled(entry: u32, edit rng: Rng) -> Text {
   hex = entry.hex(1)
-  one_of(["{entry}", "00{entry}", "0x{hex}", "0X{hex.upper_ascii()}"], edit rng)
+  one_of(["{entry}", "0x0{hex}", "0x{hex}", "0X{hex.upper_ascii()}"], edit rng)
 }
 
 // Ends each row in any of the ways that a file might, with comments and blank lines among them.
