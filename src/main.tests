@@ -652,3 +652,10 @@ test "hexadecimal with leading zeros isn't taken for decimal" with scenarios {
       == refused("line 2: entry 1 has a leading zero, and each hexadecimal entry needs 0x")
   })
 }
+
+test "a blank cell between tabs doesn't move entries to other shards" with scenarios {
+  with_tool(() => {
+    expect run_command("--size 0", input: "1\t\t2\n\t3\t4\n")
+      == refused("line 1: entry 2 is empty, and a zero has to be written as 0")
+  })
+}
