@@ -68,13 +68,16 @@ test "a table with blank cells is refused, or each entry keeps its row and colum
     one_of(["", " ", "{rng.below(256)}", " {rng.below(256)} "], edit rng)
   }))
 
-  matrix = parse_bytes(file_of(cells.map(row => row.join(",")), edit rng)) catch _ {
+  separator = each(",", "\t")
+  matrix = parse_bytes(file_of(cells.map(row => row.join(separator)), edit rng)) catch _ {
     expect cells.any(row => row.any(cell => cell.is_blank()))
     return
   }
 
-  expect matrix.rows.size == rows
-  for i, row in cells {
+  // A line of nothing but tabs is a blank line too.
+  written = cells.filter(row => not row.join(separator).is_blank())
+  expect matrix.rows.size == written.size
+  for i, row in written {
     for j, cell in row {
       expect matrix.rows[i].get(j).map(entry => Int(entry)) == cell.trim().to_int()
     }
