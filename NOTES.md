@@ -29,7 +29,7 @@ it rebuilds as the parity. Its matrix is never scaled.
 ## Other rules
 - A line of the matrix ends in LF, CR LF or CR.
 - Each comma has to follow an entry, so a blank cell is refused, though a row may end in a comma.
-  Any run of spaces and tabs is one gap, so a blank cell between tabs can't be noticed.
+  A comma in a comment doesn't make its row one with commas.
 - `00` is refused for its leading zero, like `01`. A polynomial may have one, and is then decimal.
 - The best schedule has the fewest XORs, then the fewest scratch buffers, then the fewest steps.
   The given matrix gets one extra try, and is kept unless a scaling does better than that. So

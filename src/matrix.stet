@@ -44,7 +44,7 @@ pub fn content_lines(text: Str) -> List<Text> {
   text.replace("\r\n", "\n").replace("\r", "\n").lines().map(line => "{line.cut('#').0}")
 }
 
-// Reads a row from each line. Spaces or commas separate the entries.
+// Reads a row from each line. Spaces, tabs or commas separate the entries.
 pub fn parse(text: Str, field: Field) -> Matrix {
   var rows = List<List<u32>>()
   for index, line in content_lines(text) {
@@ -63,9 +63,9 @@ pub fn parse(text: Str, field: Field) -> Matrix {
 
 fn parse_row(text: Str, line: Int, field: Field) -> List<u32> {
   var row = List<u32>()
-  cells = text.split(',').list()
+  cells = if text.has(',') { text.split(',').list() } else { text.trim_end().split('\t').list() }
   for index, cell in cells {
-    // A row may end in a comma, but skipping any other blank would move the entries after it.
+    // A row may end in a comma or in tabs, but skipping any other blank would move later entries.
     if cell.is_blank() and index < cells.size - 1 { fail BadMatrix.blank_entry(line, row.size + 1) }
     for word in cell.words() { row.push(parse_entry(word, line, row.size + 1, field)) }
   }

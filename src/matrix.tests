@@ -14,6 +14,10 @@ expect parse_bytes("0x") fails :not_a_number(1, 1)
 expect parse_bytes("0 0x01 10 20").rows == [[0, 1, 10, 20]]
 expect parse_bytes("1, 00") fails :leading_zero(1, 2)
 expect parse_bytes("0400") fails :leading_zero(1, 1)
+expect parse_bytes("1 2\n \t 3 4") fails :blank_entry(2, 1)
+expect parse_bytes("1 2 \t \t 3 # a, b") fails :blank_entry(1, 3)
+expect parse_bytes("1 \t 2\t\t\n\t\t\n\t#\t\t5\n3\t4\t\t# Q").rows == [[1, 2], [3, 4]]
+expect parse_bytes("\t1,\t\t2\n\t3\t\t4,").rows == [[1, 2], [3, 4]]
 
 fn one_of(choices: [Str], edit rng: Rng) -> Text { choices[rng.below(choices.size)] }
 
