@@ -1,0 +1,95 @@
+#!/usr/bin/env python3
+# Gives saved outputs back to the built program, $PROGRAM, both intact and edited. It follows each
+# one's steps for itself, and expects the file to open just if they compute its matrix.
+import os
+import random
+import re
+import subprocess
+import sys
+import time
+
+sys.dont_write_bytecode = True
+from model import any_polynomial, numbers, parity_packets
+
+rng = random.Random(4)
+
+
+def run(options, text):
+    command = [os.environ["PROGRAM"], "--size", "0", *options.split()]
+    return subprocess.run(command, input=text, capture_output=True, text=True)
+
+
+def encoded(rows, columns, width, polynomial, options):
+    row = lambda: " ".join(str(rng.getrandbits(width)) for _ in range(columns))
+    ran = run(f"-w {width} -p {polynomial} {options}", "\n".join(row() for _ in range(rows)))
+    assert ran.returncode == 0, ran.stderr
+    return ran.stdout
+
+
+def sections(output):
+    return [part.splitlines() for part in output.split("\n\n")]
+
+
+def computes(steps, matrix, width, polynomial):
+    """Every buffer starts with a bit of its own, so relying on what it held shows in the parity."""
+    rows = numbers(matrix[1:])
+    wanted = parity_packets(rows, width, polynomial)
+    names = [f"d{j}.{b}" for j in range(len(rows[0])) for b in range(width)] + list(wanted)
+    held = {name: 1 << n for n, name in enumerate(names + [f"t{n}" for n in range(64)])}
+    for step in steps[1:]:
+        target, operator, *words = step.split()
+        sources = [] if words == ["0"] else words[::2]
+        if target[0] == "d" or not all(name in held for name in [target, *sources]):
+            return False
+        total = held[target] if operator == "^=" else 0
+        for source in sources:
+            total ^= held[source]
+        held[target] = total
+    return all(held[name] == terms for name, terms in wanted.items())
+
+
+def make_edit(matrix, steps, width):
+    """Some of these are harmless, such as swapping two steps that have nothing in common."""
+    lines = rng.choice([matrix, steps, steps])
+    at, other = rng.randrange(1, len(lines)), rng.randrange(1, len(lines))
+    kind = rng.choice(["drop", "repeat", "swap", "change"])
+    if kind == "drop" and len(lines) > 2:
+        del lines[at]
+    elif kind == "repeat":
+        lines.insert(other, lines[at])
+    elif kind == "swap":
+        lines[at], lines[other] = lines[other], lines[at]
+    elif lines is matrix:
+        lines[at] = re.sub(r"\d+$", str(rng.getrandbits(width)), lines[at])
+    else:
+        lines[at] = re.sub(r"d\d+", f"d{rng.randrange(7)}", lines[at], count=1)
+
+
+def try_edited(width):
+    polynomial, options = any_polynomial(width), f"-t 1 -s {rng.choice([0, 2, 64])}"
+    parts = sections(encoded(rng.randint(1, 4), rng.randint(1, 6), width, polynomial, options))
+    matrix, _, steps, _ = parts
+    make_edit(matrix, steps, width)
+    text = "\n\n".join("\n".join(part) for part in parts)
+    again, repair = run("-t 1 -s 1", text), run("-t 1 -s 1 --lost p0", text)
+    if not computes(steps, matrix, width, polynomial):
+        for ran in again, repair:
+            assert (ran.returncode, ran.stdout) == (2, "") and "damaged" in ran.stderr, text
+        return "damaged"
+
+    assert again.returncode == repair.returncode == 0, text
+    assert computes(sections(again.stdout)[2], matrix, width, polynomial), text
+    return "opened"
+
+
+outcomes = {try_edited(width) for width in range(1, 33) for _ in range(10)}
+assert outcomes == {"damaged", "opened"}
+
+large = encoded(20, 200, 16, 0x1100B, "-t 1 -s 64")
+matrix = sections(large)[0]
+started = time.monotonic()
+again = run("-t 1 -s 2", large)
+print(f"200+20 again: {time.monotonic() - started:.2f} s")
+assert computes(sections(again.stdout)[2], matrix, 16, 0x1100B)
+assert again.stdout == run("-t 1 -s 2 -w 16 --scale off", "\n".join(matrix[1:])).stdout
+assert "damaged" in run("--lost d0", large[:large.rindex(" ^ ")]).stderr
