@@ -14,14 +14,21 @@ The first example goes from 1,256 XORs to 394, with 3 scratch buffers, in a frac
 
 ## The matrix
 Give a line for each parity shard, with an entry for each data shard, in a file or on standard
-input. Entries are decimal or `0x` hexadecimal, between spaces or commas, and `#` starts a comment.
+input. Entries are decimal or `0x` hexadecimal, between spaces, tabs or commas, and `#` starts a
+comment. In place of this bare matrix, you can give [a saved output](#saving-your-code).
+
+- A decimal with a leading zero, such as `01`, is refused, as it may be hexadecimal with no `0x`.
+  That can't always be noticed: **`10 20` is decimal.**
+- Write each zero as `0`. A blank cell before a comma is refused. In a row without commas, so is a
+  tab before the first entry, or two tabs between entries. Tabs after the last entry are ignored,
+  and so is a line with nothing else.
 
 | Option | Meaning | Default |
 |-|-|-|
 | `-w`, `--bits W` | The field is GF(2^W), for W from 1 to 32 | 8 |
 | `-p`, `--polynomial P` | The field's polynomial, with its top bit | Jerasure's: 0x11d for 8 bits |
 | `-s`, `--scratch N` | The most scratch buffers to use | 16 |
-| `--scale both\|rows\|off` | What may be multiplied by nonzero factors | both |
+| `--scale both\|rows\|off` | What may be multiplied by nonzero factors | both, or off for a saved output |
 | `--plain SHARD` | Make this parity shard, such as `p0`, a plain XOR of the data | |
 | `-t`, `--tries N` | How often to search | 3 to 255, by the matrix's size |
 | `--seed N` | For the search's choices and the random data | 0 |
@@ -30,8 +37,9 @@ input. Entries are decimal or `0x` hexadecimal, between spaces or commas, and `#
 | `--want SHARDS` | Rebuild only these of the lost shards | all of them |
 
 **Scaling changes the parity.** The scaled code repairs the same losses, but you have to decode with
-the printed matrix. For a code that's already in use, or a decoding matrix, pass `--scale off`.
-That's also worth trying on a matrix that's already sparse, where it can save a few more XORs.
+the printed matrix, and other options can give another one. To keep a code that this command made,
+give its saved output. For a matrix that's in use just as it is, or a decoding matrix, pass
+`--scale off`. That's also worth trying on a sparse matrix, where it can save a few more XORs.
 
 The exit code is 2 for a bad option or matrix, and 3 if the output couldn't be written. It's 1 if a
 bug in the search gave an answer that the checks refused. The output is then the direct method on
@@ -69,6 +77,21 @@ Each shard is cut into W packets, and packet B holds bit B of its field elements
 bit-matrix codes. `^=` adds to what a buffer holds, and `= 0` clears it. A copy counts as no XOR.
 The direct method works out each parity packet by itself, from the data packets.
 
+## Saving your code
+Save the output when you encode, as its matrix is the code of the parity that you store. Give that
+file to rebuild lost shards, or to get another schedule for the same parity:
+
+    out/xorsched examples/cauchy-10-4.txt > code.txt
+    out/xorsched --scratch 2 code.txt > less-scratch.txt
+
+The second command prints what `--scale off` gives for the saved matrix, width and polynomial. With
+a saved output, `--scale both`, `--scale rows` and `--plain` are refused, and so is a `--bits` or
+`--polynomial` that disagrees. A repair's output is refused too.
+
+A saved output is refused as damaged, with exit code 2, unless its steps compute exactly its matrix.
+They may use more scratch buffers than you now allow. Its factors aren't checked, and nor are the
+sections after the steps, which may be missing.
+
 ## A plain parity shard
     out/xorsched --plain p0 examples/cauchy-10-4.txt > code.txt
 
@@ -88,8 +111,7 @@ with exit code 2. More `--scratch` or `--tries`, or another shard, may get it th
     xorsched: --plain: the best schedule found takes 13 XORs, but the direct method on your matrix only takes 12
 
 ## Rebuilding lost shards
-Save the output when you encode, as its matrix is the code of the parity that you store. When shards
-are lost, give that file and list them, in any order. They count from 0.
+When shards are lost, give the saved output and list them, in any order. They count from 0.
 
     $ printf '1 1 1\n1 2 3\n' | out/xorsched --bits 3 > code.txt
     $ out/xorsched --lost d1 --size 0 code.txt
@@ -121,10 +143,9 @@ don't determine every wanted shard, there's no schedule, and the message names t
     $ out/xorsched --lost d0,d1,p0 --want d0,d1 code.txt
     xorsched: can't rebuild d0 d1
 
-A saved output gives the width and the polynomial too. It's refused if `--bits` or `--polynomial`
-disagrees, if it's cut off before its Schedule heading, or if it's a repair's. You can give a plain
-matrix instead, but **it has to be the one that was printed,** and not the one from before scaling.
-A repair never scales, so `--scale both` and `--scale rows` are refused.
+A bare matrix is refused unless you give `--scale off`, by which you say that your parity is that
+very matrix's. **`--scale off` is taken on trust:** with the matrix from before scaling, the repair
+can be wrong. A repair never scales, so `--scale both` and `--scale rows` are refused.
 
 **Which survivors are read.** A choice is a set of surviving parity shards that, with the surviving
 data, determines every wanted shard, and has no member to spare. Those that read the fewest shards
@@ -179,11 +200,18 @@ is those that it rebuilds.
 **Proved of a repair:**
 - Rule 7. It gives back what each wanted shard held, for any data, and whatever its buffers held
   before. That assumes that the survivors are intact, and that their parity was made with the matrix
-  that you give. **A wrong or altered matrix isn't noticed,** even in a saved output.
+  that you give. **A wrong bare matrix isn't noticed, and nor is another code's saved output.**
 - Rule 8. Each shard in `reads` is a survivor. The steps write only to the wanted shards and to
   scratch, and read only those and the shards in `reads`.
 - Rule 9. A shard is called beyond repair only if you wanted it, and the survivors really don't
   determine it.
+- Rule 11. A repair is only printed from a saved output or with `--scale off`. In both cases,
+  encoding leaves the matrix as it is, so adding `--lost` to your command can't repair another code.
+
+**Proved of a saved output,** whose steps are checked whenever it's read:
+- Rule 12. It's accepted only if the steps that were read give the parity of the matrix that was
+  read, as in rule 1, and write to no data. Reading them from the text is only tested.
+- Rule 13. Encoding from it prints that same matrix, and steps that give the same parity as those.
 
 **Partly proved, of the speeds** (rule 6). The parity is checked on every timed run. It's proved
 that this check passes only right parity, and that no time counts until a check of its own has
@@ -202,7 +230,8 @@ output are read, and end before the answer is turned into text. They don't promi
 
 **Only tested:**
 - Reading the input, including that `--plain` picks the row that you named. Generated matrices and
-  saved outputs are written in many layouts, and have to be read back.
+  saved outputs are written in many layouts, and have to be read back. Leading zeros and blank cells
+  have to be refused. test/saved.py edits saved outputs, and works out for itself which should open.
 - The printed text, including each buffer's name and the figures under Cost. Two separate models
   read it and follow it an XOR at a time: src/reader.tests on generated matrices, and test/model.py
   on ones of up to 56 by 200 shards. Both take fields of 1 to 32 bits, with any irreducible

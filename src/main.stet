@@ -15,13 +15,19 @@ import ./saved
 import ./rules
 
 // Turns an erasure code's matrix into a short sequence of buffer XORs. With --lost, they rebuild
-// lost shards, and FILE may be the saved output of an encoding run.
+// lost shards.
+// Encoding scales the matrix, so save its output, and give that as FILE to repair or to encode
+// again with the same parity. It's refused as damaged unless its steps compute its matrix.
+// To repair from a bare matrix, give --scale off, to say that your parity is that very matrix's.
+// That's taken on trust.
+// Entries are decimal unless they start with 0x, so 10 20 is decimal. A decimal with a leading zero
+// is refused, and so is a blank cell before an entry, whether commas or tabs separate the cells.
 data Options {
-  file: cli.FileOrDash?,  // a row on each line, for each parity shard (default: standard input)
+  file: cli.FileOrDash?,  // a row per parity shard, or a saved output (default: standard input)
   bits: Width?,           // the field is GF(2^W) (default: 8)
   polynomial: Text?,      // the field's polynomial, such as 0x11b (default: Jerasure's)
   scratch: Size = 16,     // use at most N scratch buffers
-  scale: Freedom?,        // scale rows and columns (the default), just rows, or nothing
+  scale: Freedom?,        // scale rows and columns (a bare matrix's default), rows, or nothing
   plain: OneName,         // make just one parity shard, such as p0, a plain XOR of the data
   tries: Tries?,          // search N times (default: 3 to 255, by the matrix's size)
   seed: u64 = 0,          // for the search's choices and the random data
@@ -209,7 +215,10 @@ fn rebuild(options: Options) {
 
   // A repair is only for a matrix that encoding printed, or would leave as it is.
   claim before report.repair_text(_, _) {
-    options.scale is some(:off) or last saved.parse returned some(_)
+    last read_code returned given and last saved.parse returned parsed and match parsed {
+      some(output) => given.matrix == output.matrix
+      none => options.scale is some(:off)
+    }
   }
 
   // The speeds are of the schedule that was printed.
