@@ -193,25 +193,25 @@ is those that it rebuilds.
   recover all the data after exactly the same losses as yours. Whether yours is a good code isn't
   checked. `--scale rows` leaves the columns' factors at 1, and `--scale off` leaves the matrix as
   it is.
-- Rule 10. With `--plain`, that shard is the XOR of the data shards that have a nonzero entry in its
+- Rule 8. With `--plain`, that shard is the XOR of the data shards that have a nonzero entry in its
   row of your matrix, for any data. The row becomes 1s, apart from its zeros, and its factor and the
   columns' are as "A plain parity shard" describes.
 
 **Proved of a repair:**
-- Rule 7. It gives back what each wanted shard held, for any data, and whatever its buffers held
+- Rule 1. It gives back what each wanted shard held, for any data, and whatever its buffers held
   before. That assumes that the survivors are intact, and that their parity was made with the matrix
   that you give. **A wrong bare matrix isn't noticed, and nor is another code's saved output.**
-- Rule 8. Each shard in `reads` is a survivor. The steps write only to the wanted shards and to
+- Rule 4. Each shard in `reads` is a survivor. The steps write only to the wanted shards and to
   scratch, and read only those and the shards in `reads`.
-- Rule 9. A shard is called beyond repair only if you wanted it, and the survivors really don't
+- Rule 7. A shard is called beyond repair only if you wanted it, and the survivors really don't
   determine it.
-- Rule 11. A repair is only printed from a saved output or with `--scale off`. In both cases,
+- Rule 9. A repair is only printed from a saved output or with `--scale off`. In both cases,
   encoding leaves the matrix as it is, so adding `--lost` to your command can't repair another code.
 
 **Proved of a saved output,** whose steps are checked whenever it's read:
-- Rule 12. It's accepted only if the steps that were read give the parity of the matrix that was
+- Rule 10. It's accepted only if the steps that were read give the parity of the matrix that was
   read, as in rule 1, and write to no data. Reading them from the text is only tested.
-- Rule 13. Encoding from it prints that same matrix, and steps that give the same parity as those.
+- Rule 10. Encoding from it prints that same matrix, and steps that give the same parity as those.
 
 **Partly proved, of the speeds** (rule 6). The parity is checked on every timed run. It's proved
 that this check passes only right parity, and that no time counts until a check of its own has

@@ -33,7 +33,7 @@ pub spec fn survives(code: Matrix, lost: [Shard], shard: Shard) -> Bool {
   }
 }
 
-// Rule 7. If the inputs start with what the shards that are read hold, the outputs end with what
+// Rule 1. If the inputs start with what the shards that are read hold, the outputs end with what
 // the wanted ones held. That's for any data, and whatever the other buffers started with.
 pub spec fn gives_back(plan: Schedule, code: Matrix, reads: [Shard], wanted: [Shard]) -> Bool {
   field = code.field
@@ -53,7 +53,7 @@ pub spec fn gives_back(plan: Schedule, code: Matrix, reads: [Shard], wanted: [Sh
   }
 }
 
-// Rule 8. Apart from scratch, the steps have only the packets of the survivors that are read, and
+// Rule 4. Apart from scratch, the steps have only the packets of the survivors that are read, and
 // then those of the wanted shards. They don't write to the survivors'.
 pub spec fn keeps_to_shards(
   plan: Schedule,
@@ -70,7 +70,7 @@ pub spec fn keeps_to_shards(
     }
 }
 
-// Rule 9. A shard is determined if any two sets of data that give the same survivors agree on it.
+// Rule 7. A shard is determined if any two sets of data that give the same survivors agree on it.
 pub spec fn is_determined(code: Matrix, lost: [Shard], shard: Shard) -> Bool {
   every a: List<u32>, b: List<u32> {
     if is_data(code, a) and is_data(code, b) and have_same_survivors(code, lost, a, b) {

@@ -69,7 +69,7 @@ pub spec fn is_within(scaling: Scaling, freedom: Freedom) -> Bool {
     and (freedom is :both or every factor in scaling.columns { factor == 1 })
 }
 
-// Rule 10. For any data, the row's shard ends as the XOR of the data shards with nonzero entries.
+// Rule 8. For any data, the row's shard ends as the XOR of the data shards with nonzero entries.
 pub spec fn gives_plain_xor(plan: Schedule, given: Matrix, row: Size) -> Bool {
   (field, width) = (given.field, given.field.width)
   row < given.rows.size and every start: List<Bool>, shards: List<u32> {
