@@ -659,3 +659,122 @@ test "a blank cell between tabs doesn't move entries to other shards" with scena
       == refused("line 1: entry 2 is empty, and a zero has to be written as 0")
   })
 }
+
+test "encoding scales the rows and the columns by default" with scenarios {
+  expect_output("--bits 3 --size 0", "1 1 1\n1 2 3\n", saved_output)
+}
+
+test "the search's options apply to a matrix in a file" with scenarios {
+  output = """
+    Matrix over GF(2^4), polynomial 0x13
+       1  1  0
+       5  9  8
+
+    Scaling (each entry is the given one times its row's factor and its column's)
+      rows     4 3
+      columns  1 1 1
+
+    Schedule (dJ.B is packet B of data shard J, pI.B is parity, tN is scratch)
+      t0 = d0.1 ^ d0.3
+      p0.0 = d0.0 ^ d1.0
+      p0.1 = d0.1 ^ d1.1
+      p0.2 = d0.2 ^ d1.2
+      p0.3 = d0.3 ^ d1.3
+      p1.3 = d1.0 ^ d2.0 ^ d2.3 ^ t0
+      p1.0 = d0.2 ^ d1.1 ^ d2.1 ^ p0.0
+      p1.1 = d2.1 ^ d2.2 ^ p0.2 ^ t0
+      p1.2 = d0.0 ^ d0.2 ^ d2.2 ^ d2.3 ^ p0.3
+
+    Cost (the schedule was checked symbolically against the matrix above)
+      XORs, direct as given   33
+      XORs, direct as scaled  22
+      XORs in the schedule    18
+      scratch buffers         1 of 1 allowed
+
+    """
+  with_tool(() => {
+    scenarios.write_file("m.txt", "# a code\r\n0xD, 13, 0,\r\n\r\n3\t7\t0X9 # Q\r\n")
+    expect run_command("--bits 4 --scale rows --scratch 1 --tries 5 --seed 7 --size 0 m.txt")
+      == CommandResult { exit_code: 0, stdout: output }
+  })
+}
+
+test "a shard that the code doesn't have is refused before --scale off is missed" with scenarios {
+  with_tool(() => {
+    expect run_command("--bits 3 --lost d3 --size 0", input: "1 1 1\n1 2 3\n")
+      == refused("--lost: \"d3\" isn't a shard, as the code has d0 to d2 and p0 to p1")
+  })
+}
+
+test "a saved output's damaged row is reported with its line in the file" with scenarios {
+  input = "# rack 7\n\n" + saved_output.replace("  1 1 1\n", "  # p1\n  1 8 1\n")
+  with_tool(() => {
+    expect run_command("--lost d1 --size 0", input: input) == refused(
+      "the saved output is damaged: line 6: entry 2 is above 7, the field's largest element"
+    )
+  })
+}
+
+const repair_of_p0 = """
+  Repair
+    rebuilds  p0
+    reads     d0 d1 d2
+
+  Matrix over GF(2^3), polynomial 0xb
+    4 2 5
+
+  Schedule (dJ.B is packet B of data shard J, pI.B is parity, tN is scratch)
+    t0 = d0.1 ^ d1.2
+    p0.0 = d2.0 ^ d2.1 ^ t0
+    p0.1 = d0.2 ^ d1.0 ^ d2.2 ^ t0
+    p0.2 = d0.0 ^ d0.2 ^ d1.1 ^ d2.0
+
+  Cost (the schedule was checked symbolically against the matrix above)
+    XORs, direct as given   10
+    XORs, direct as scaled  10
+    XORs in the schedule    9
+    scratch buffers         1 of 16 allowed
+
+  """
+
+test "a saved output opens with other line ends, scratch numbers and steps" with scenarios {
+  edited = saved_output
+    .replace("t0", "t41")
+    .replace("  p1.2 = d0.2 ^ d1.2", "\n\tp1.2 = d0.2  # in two steps\n\tp1.2 ^= d1.2")
+    .replace("\n", "\r\n")
+  expect_output("--lost p0 --size 0", edited, repair_of_p0)
+}
+
+test "a repair's output is no code to encode, and nor are two outputs in one file" with scenarios {
+  with_tool(() => {
+    expect run_command("--size 0", input: repair_of_p0)
+      == refused("this is a repair's output, so give an encoding run's, or the code's matrix")
+    expect run_command("--lost d1 --size 0", input: saved_output.repeat(2))
+      == refused("the saved output has more than one matrix")
+  })
+}
+
+test "of two mistakes, the same one is always refused first" with scenarios {
+  (bare, cut_off) = ("1 1 1\n1 2 3\n", saved_output.cut_text("Schedule").0)
+  with_tool(() => {
+    for (command, input, start) in [
+      ("--plain p0 --scale off --want d0", bare, "--plain: it scales the columns"),
+      ("--want d0 --size x", bare, "--want: it needs --lost"),
+      ("--size x missing", bare, "--size:"),
+      ("missing -p x", bare, "\"missing\":"),
+      ("-p x", "1 x", "--polynomial:"),
+      ("--plain d0", "1 x", "line 1:"),
+      ("-w 4", cut_off, "the saved output is cut off"),
+      ("-w 4 -p x", saved_output, "--bits:"),
+      ("-p 13 --plain p0", saved_output, "--polynomial:"),
+      ("--plain d0 --scale both", saved_output, "--plain: it can't go with a saved output"),
+      ("--lost d0 --scale rows --size x", bare, "--scale:"),
+      ("--lost d0 --size x missing", bare, "--size:"),
+      ("--lost d9", "1 x", "line 1:"),
+      ("--lost d9 -w 4", saved_output, "--bits:"),
+    ] {
+      ran = run_command(command, input: input)
+      expect ran.exit_code == 2 and ran.stderr.starts_with("xorsched: {start}")
+    }
+  })
+}
