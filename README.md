@@ -237,13 +237,13 @@ output are read, and end before the answer is turned into text. They don't promi
   on ones of up to 56 by 200 shards. Both take fields of 1 to 32 bits, with any irreducible
   polynomial.
 - That the search's answer passes the checks, and is shorter than the direct method. Schedules are
-  short, but not always the shortest. The tests keep simple versions of the search's stages, which
+  short, but not always the shortest. The tests keep slow models of the search's stages, which
   have to give the very same schedules. Only two stages have proofs of their own: scaling, and
   reusing finished outputs.
 - That `--plain` succeeds or is refused when it should be. test/plain.py compares it with dividing
   the columns by hand, follows the printed steps, and repairs from the saved output.
 - That a repair is found whenever there is one, which survivors it reads, and that "can't rebuild"
-  leaves no undetermined shard out. src/plain_choices.tests finds the choices by trying every
+  leaves no undetermined shard out. src/slow_choices.tests finds the choices by trying every
   factor. test/repair.py does its own algebra, and follows the printed repairs.
 - That the default polynomials are Jerasure's, that reducible ones are refused, and finding
   inverses. No proof relies on those, since each factor's inverse is checked on every run.

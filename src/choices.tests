@@ -1,5 +1,5 @@
 import ./field { Field }
-import ./plain_choices
+import ./slow_choices
 import ./samples { Damage, Sample }
 
 // What each of the shortlist's recipes reads.
@@ -10,10 +10,10 @@ fn reads(code: Matrix, lost: Str, wanted: [Text] = []) -> List<Text> {
 
 fn binary(rows: Str) -> Matrix { matrix.parse(rows, Field.standard(1)) }
 
-test "the shortlist is the plain one" (sample: Sample, damage: Damage) {
+test "the shortlist is the slow model's" (sample: Sample, damage: Damage) {
   code = Sample { ..sample, width: sample.width % 2 + 1 }.matrix()
   request = damage.request(code)
-  expect shortlist(code, request) == plain_choices.shortlist(code, request)
+  expect shortlist(code, request) == slow_choices.shortlist(code, request)
 }
 
 test "fewer reads come before fewer XORs" {

@@ -6,7 +6,7 @@ fn Memory.word(self, stripe: Int, buffer: Int, at: Int) -> u64 {
   @words[(@scratch + stripe * @stripe_size() + buffer) * packet_words + at]
 }
 
-// The plain version of a run, a word at a time.
+// The slow model of a run, a word at a time.
 fn Memory.has_parity(self, bits: BitMatrix) -> Bool {
   for stripe in 0..@stripes {
     for output, columns in bits.rows {
@@ -21,7 +21,7 @@ fn Memory.has_parity(self, bits: BitMatrix) -> Bool {
   true
 }
 
-test "a run gives the plain version's parity, and leaves the data alone" (sample: Sample) {
+test "a run gives the slow model's parity, and leaves the data alone" (sample: Sample) {
   search = Search { scratch: 3, freedom: :off, tries: 1, seed: sample.seed }
   found = optimizer.optimize(sample.matrix(), search)
   expect found.fault is none

@@ -1,12 +1,12 @@
 import random
 import ./field { Width }
-import ./plain_scaling
+import ./slow_scaling
 import ./samples
 
-fn expect_plain_choice(field: Field, line: [u32]) {
+fn expect_slow_choice(field: Field, line: [u32]) {
   var factor: Factor = 1
-  _ = plain_scaling.improve(edit factor, field, line)
-  ones = plain_scaling.ones(field, line.map(element => field.multiply(element, factor)))
+  _ = slow_scaling.improve(edit factor, field, line)
+  ones = slow_scaling.ones(field, line.map(element => field.multiply(element, factor)))
   expect Chooser.new(field).best_factor(line) == (factor, ones)
 }
 
@@ -18,12 +18,12 @@ test "counting side by side matches counting each product" (
 ) {
   var rng = random.new(seed)
   field = samples.any_field(width, is_standard, edit rng)
-  expect_plain_choice(field, List.filled_by(1 + length % 20, _ => u32(rng.below(field.order()))))
+  expect_slow_choice(field, List.filled_by(1 + length % 20, _ => u32(rng.below(field.order()))))
 }
 
 test "lines that fill the narrow sums, and lines that take several" {
   field = Field.standard(each(3, 8, 9))
   var rng = random.new(1)
   length = each(most_at_once, most_at_once + 1, 5 * most_at_once)
-  expect_plain_choice(field, List.filled_by(length, _ => u32(rng.below(field.order()))))
+  expect_slow_choice(field, List.filled_by(length, _ => u32(rng.below(field.order()))))
 }

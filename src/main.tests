@@ -120,13 +120,14 @@ test "bad input is refused with the reason" with scenarios {
 test "the defaults are those in README.md, and each option reaches the search" with scenarios {
   input = "71 167 122 186\n167 71 186 122\n122 186 71 167"
   with_tool(() => {
-    plain = run_command("--size 0", input: input)
-    expect plain
+    by_default = run_command("--size 0", input: input)
+    expect by_default
       == run_command("-w 8 -p 0x11d -s 16 --scale both -t 255 --seed 0 --size 0", input: input)
     for option in ["-w 9", "-p 0x11b", "-s 0", "--scale rows", "--scale off", "-t 1", "--seed 1"] {
       other = run_command("{option} --size 0", input: input)
       expect other.exit_code == 0
-      expect reader.section(other.stdout, "Schedule") != reader.section(plain.stdout, "Schedule")
+      expect reader.section(other.stdout, "Schedule")
+        != reader.section(by_default.stdout, "Schedule")
     }
   })
 }
@@ -329,10 +330,10 @@ test "a saved output gives the code of a repair" with scenarios {
 test "an explicit field has to agree with a saved output's" with scenarios {
   job = each("--lost d0 --size 0", "--size 0")
   with_tool(() => {
-    plain = run_command(job, input: saved_output)
-    expect plain.exit_code == 0
+    no_field = run_command(job, input: saved_output)
+    expect no_field.exit_code == 0
     for field in ["-w 3", "-p 11", "-w 3 -p 0xB"] {
-      expect run_command("{field} {job}", input: saved_output) == plain
+      expect run_command("{field} {job}", input: saved_output) == no_field
     }
 
     expect run_command("--bits 8 {job}", input: saved_output)

@@ -1,8 +1,8 @@
 import ./field { Field }
-import ./plain_order
-import ./plain_pairs
-import ./plain_reuse
-import ./plain_scaling
+import ./slow_order
+import ./slow_pairs
+import ./slow_reuse
+import ./slow_scaling
 import ./samples { LargeSample, Sample }
 import ./schedule { Step }
 
@@ -46,18 +46,18 @@ test "the default is 255 tries for a small matrix, and 3 for a large one" {
   expect default_tries(samples.cauchy(8, 128, 128)) == 3
 }
 
-// The whole search from the plain parts, with a schedule made for every circuit.
-fn plain_search(given: Matrix, search: Search) -> Solution {
+// The whole search from the slow models, with a schedule made for every circuit.
+fn slow_search(given: Matrix, search: Search) -> Solution {
   var found = List<Solution>()
   for index in 0..=search.tries {
     var rng = random.stream(search.seed, index)
     freedom = if index == 0 { Freedom.off } else { search.freedom }
-    factors = plain_scaling.sparse_scaling(given, freedom, edit rng)
+    factors = slow_scaling.sparse_scaling(given, freedom, edit rng)
     matrix = factors.apply(given)
     for limit in [100, 85, 0] {
-      var circuit = plain_reuse.reuse_outputs(matrix.to_bits(), limit)
-      if search.scratch > 0 { circuit = plain_pairs.extract_pairs(circuit, edit rng) }
-      plan = buffers.assign(plain_order.arrange(circuit, search.scratch, edit rng))
+      var circuit = slow_reuse.reuse_outputs(matrix.to_bits(), limit)
+      if search.scratch > 0 { circuit = slow_pairs.extract_pairs(circuit, edit rng) }
+      plan = buffers.assign(slow_order.arrange(circuit, search.scratch, edit rng))
       found.push(Solution { scaling: factors, matrix, plan })
     }
   }
@@ -66,24 +66,24 @@ fn plain_search(given: Matrix, search: Search) -> Solution {
     else panic("there's always a try")
 }
 
-test "the solution is the plain search's" (sample: Sample, scratch: u8, freedom: Freedom) {
+test "the solution is the slow search's" (sample: Sample, scratch: u8, freedom: Freedom) {
   search = Search { scratch: scratch % 6, freedom, tries: 2, seed: sample.seed }
-  expect optimize(sample.matrix(), search) == plain_search(sample.matrix(), search)
+  expect optimize(sample.matrix(), search) == slow_search(sample.matrix(), search)
 }
 
-test "the solution for a large matrix is the plain search's" (
+test "the solution for a large matrix is the slow search's" (
   sample: LargeSample,
   scratch: u8,
   freedom: Freedom,
 ) {
   (given, search) = (sample.matrix(), Search { scratch, freedom, tries: 1, seed: sample.seed })
-  expect optimize(given, search) == plain_search(given, search)
+  expect optimize(given, search) == slow_search(given, search)
 }
 
-test "the solution for a real code is the plain search's" {
+test "the solution for a real code is the slow search's" {
   given = each(samples.cauchy(8, 10, 4), samples.cauchy(16, 5, 3))
   search = Search { scratch: each(2, 100), freedom: :both, tries: 1, seed: 0 }
-  expect optimize(given, search) == plain_search(given, search)
+  expect optimize(given, search) == slow_search(given, search)
 }
 
 const small_search = Search { scratch: 2, freedom: :rows, tries: 1, seed: 0 }
@@ -121,7 +121,7 @@ test "a search that slips gives the direct method, and says why" {
 
 fn expect_as_by_hand(given: Matrix, row: Size, search: Search) {
   division = Scaling.dividing_by_row(given, row)
-  var by_hand = plain_search(division.apply(given), Search { ..search, freedom: :rows })
+  var by_hand = slow_search(division.apply(given), Search { ..search, freedom: :rows })
   by_hand.scaling.columns = division.columns
   if by_hand.plan.xors() > given.to_bits().direct_xors() {
     expect optimize_with_plain_row(given, row, search) fails TooCostly { .. }

@@ -2,9 +2,9 @@ import random
 import ./buffers
 import ./check
 import ./matrix { BitMatrix }
-import ./plain_order
-import ./plain_pairs
-import ./plain_reuse
+import ./slow_order
+import ./slow_pairs
+import ./slow_reuse
 import ./samples { LargeSample, Sample }
 
 fn arranged_circuit(circuit: Circuit, limit: Size, edit rng: Rng) -> Circuit {
@@ -27,7 +27,7 @@ test "chains that are interleaved are taken one at a time" (seed: u8) {
 test "ordering changes neither the values nor the XORs" (sample: Sample) {
   bits = sample.matrix().to_bits()
   var rng = random.new(sample.seed)
-  paired = plain_pairs.extract_pairs(Circuit { inputs: bits.columns, outputs: bits.rows }, edit rng)
+  paired = slow_pairs.extract_pairs(Circuit { inputs: bits.columns, outputs: bits.rows }, edit rng)
   arranged = arranged_circuit(paired, paired.temps.size, edit rng)
   expect values(arranged) == bits.rows
   expect buffers.assign(arranged).xors() == buffers.assign(paired).xors()
@@ -43,7 +43,7 @@ test "a temporary that doesn't fit is spelled out" (seed: u8) {
 
 fn expect_within_limits(bits: BitMatrix, limit: Size, seed: u32) {
   var rng = random.new(seed)
-  paired = plain_pairs.extract_pairs(Circuit { inputs: bits.columns, outputs: bits.rows }, edit rng)
+  paired = slow_pairs.extract_pairs(Circuit { inputs: bits.columns, outputs: bits.rows }, edit rng)
   arranged = arranged_circuit(paired, limit, edit rng)
   plan = buffers.assign(arranged)
   expect values(arranged) == bits.rows and check.passes(plan, bits)
@@ -54,36 +54,33 @@ test "any limit is kept, at no more than the direct cost" (sample: Sample, limit
   expect_within_limits(sample.matrix().to_bits(), limit % 6, sample.seed)
 }
 
-fn expect_plain_order(bits: BitMatrix, limit: Size, seed: u32) {
+fn expect_slow_order(bits: BitMatrix, limit: Size, seed: u32) {
   var rng = random.new(seed)
-  paired = plain_pairs.extract_pairs(plain_reuse.reuse_outputs(bits, 100), edit rng)
-  var plain_rng = copy rng
+  paired = slow_pairs.extract_pairs(slow_reuse.reuse_outputs(bits, 100), edit rng)
+  var slow_rng = copy rng
   arranged = arrange(Draft.of(paired), limit, edit rng)
-  plan = buffers.assign(plain_order.arrange(paired, limit, edit plain_rng))
+  plan = buffers.assign(slow_order.arrange(paired, limit, edit slow_rng))
   expect buffers.assign(arranged.circuit()) == plan and arranged.xors() == plan.xors()
-  expect rng.next() == plain_rng.next()
+  expect rng.next() == slow_rng.next()
 }
 
-test "the order is the plain version's, and its XORs are the schedule's" (
-  sample: Sample,
-  limit: u8,
-) {
-  expect_plain_order(sample.matrix().to_bits(), limit % 8, sample.seed)
+test "the order is the slow model's, and its XORs are the schedule's" (sample: Sample, limit: u8) {
+  expect_slow_order(sample.matrix().to_bits(), limit % 8, sample.seed)
 }
 
-test "a large matrix keeps to any limit, in the plain version's order" (
+test "a large matrix keeps to any limit, in the slow model's order" (
   sample: LargeSample,
   limit: u8,
 ) {
   bits = sample.matrix().to_bits()
   expect_within_limits(bits, limit, sample.seed)
-  expect_plain_order(bits, limit, sample.seed)
+  expect_slow_order(bits, limit, sample.seed)
 }
 
 test "only the latest temporaries' readers are considered, when more than a window are alive" {
   bits = samples.cauchy(8, 40, 24).to_bits()
   var rng = random.new(1)
-  paired = plain_pairs.extract_pairs(plain_reuse.reuse_outputs(bits, 100), edit rng)
+  paired = slow_pairs.extract_pairs(slow_reuse.reuse_outputs(bits, 100), edit rng)
   expect buffers.assign(arranged_circuit(paired, 1000, edit rng)).scratch > window + 1
-  expect_plain_order(bits, 1000, 1)
+  expect_slow_order(bits, 1000, 1)
 }

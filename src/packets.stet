@@ -1,4 +1,4 @@
-// Vector code on packets, which are the buffers of a run. Memory is a plain list of words, since
+// Vector code on packets, which are the buffers of a run. Memory is a flat list of words, since
 // the system then hands it over untouched and every core can fill its own part.
 import random { Rng }
 

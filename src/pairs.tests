@@ -1,6 +1,6 @@
 import random
 import ./matrix { BitMatrix }
-import ./plain_pairs
+import ./slow_pairs
 import ./samples { LargeSample, Sample }
 
 fn extracted(inputs: Size, rows: [List<Size>]) -> Circuit {
@@ -30,53 +30,50 @@ test "the rows keep their values, and no two have a pair in common" (sample: Sam
   }
 }
 
-fn expect_plain_pairs(bits: BitMatrix, seed: u32) {
-  var rng = random.new(seed), plain_rng = random.new(seed)
+fn expect_slow_pairs(bits: BitMatrix, seed: u32) {
+  var rng = random.new(seed), slow_rng = random.new(seed)
   start = Circuit { inputs: bits.columns, outputs: bits.rows }
   expect extract_pairs(Reused { table: samples.packed(bits) }, edit rng).circuit()
-    == plain_pairs.extract_pairs(start, edit plain_rng)
-  expect rng.next() == plain_rng.next()
+    == slow_pairs.extract_pairs(start, edit slow_rng)
+  expect rng.next() == slow_rng.next()
 }
 
-test "the pairs are the plain version's" (sample: Sample) {
-  expect_plain_pairs(sample.matrix().to_bits(), sample.seed)
+test "the pairs are the slow model's" (sample: Sample) {
+  expect_slow_pairs(sample.matrix().to_bits(), sample.seed)
 }
 
-test "a large matrix's rows keep their values, and its pairs are the plain version's" (
+test "a large matrix's rows keep their values, and its pairs are the slow model's" (
   sample: LargeSample,
 ) {
   bits = sample.matrix().to_bits()
   found = extracted(bits.columns, bits.rows)
   expect found.without_temps(_ => true).outputs.map(terms => terms.sorted()) == bits.rows
-  expect_plain_pairs(bits, sample.seed)
+  expect_slow_pairs(bits, sample.seed)
 }
 
 // These take several blocks, and counts of every width.
-test "the pairs of wide, sparse and tall matrices are the plain version's" {
+test "the pairs of wide, sparse and tall matrices are the slow model's" {
   (rows, columns, ones) =
     each((12, 1100, 300), (300, 1600, 3), (700, 500, 2), (1100, 6, 5), (200, 40, 20))
   var rng = random.new(1)
   all_columns = List.filled_by(columns, column => Size(column))
   picked = List.filled_by(rows, _ => rng.sample(all_columns, ones).sorted())
-  expect_plain_pairs(BitMatrix { columns, rows: picked }, 1)
+  expect_slow_pairs(BitMatrix { columns, rows: picked }, 1)
 }
 
 // A count needs one more bit at each power of two.
-test "the pairs are the plain version's when a count just fits its bits, and when it just doesn't" {
+test "the pairs are the slow model's when a count just fits its bits, and when it just doesn't" {
   rows = (1 << each(2..=9)) - each(1, 0)
   shared: List<Size> = [0, 1, 2]
-  expect_plain_pairs(BitMatrix { columns: 3, rows: List.filled(rows, shared) }, 1)
+  expect_slow_pairs(BitMatrix { columns: 3, rows: List.filled(rows, shared) }, 1)
 }
 
 // Empty rows make lists the smaller form, as soon as the values fill a block.
-test "the pairs are the plain version's when the rows are kept as lists" (
+test "the pairs are the slow model's when the rows are kept as lists" (
   sample: Sample,
   is_from_start: Bool,
 ) {
   bits = sample.matrix().to_bits()
   rows = bits.rows + List.filled(bits.rows.size * bits.columns, List<Size>())
-  expect_plain_pairs(
-    BitMatrix { columns: if is_from_start { 512 } else { 510 }, rows },
-    sample.seed,
-  )
+  expect_slow_pairs(BitMatrix { columns: if is_from_start { 512 } else { 510 }, rows }, sample.seed)
 }

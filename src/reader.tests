@@ -1,4 +1,4 @@
-// A plain model of somebody who uses the printed output. It reads the text, follows the schedule
+// A model of somebody who uses the printed output. It reads the text, follows the schedule
 // one XOR at a time, and works out the matrix's parity for itself. It calls none of the program.
 
 // The lines of the section whose heading starts with these words.

@@ -1,5 +1,5 @@
 import ./field { Field }
-import ./plain_choices
+import ./slow_choices
 import ./samples { Damage, Sample }
 
 test "the first of the shortest schedules wins" {
@@ -23,7 +23,7 @@ test "just the wanted shards that no choice rebuilds are named" (sample: Sample,
   code = Sample { ..sample, width: sample.width % 2 + 1 }.matrix()
   request = damage.request(code)
   named = request.wanted.filter(shard => {
-    plain_choices.shortlist(code, Request { ..request, wanted: [shard] }).is_empty()
+    slow_choices.shortlist(code, Request { ..request, wanted: [shard] }).is_empty()
   })
 
   repair = plan(code, request, 2, 1, 0) catch e {

@@ -1,5 +1,5 @@
 import ./matrix { BitMatrix }
-import ./plain_reuse
+import ./slow_reuse
 import ./samples { LargeSample, Sample }
 
 const staircase = BitMatrix {
@@ -18,20 +18,17 @@ test "a lower limit leaves out the smaller savings" {
   expect reuse_outputs(samples.packed(staircase), 0).table.lists().nested() == staircase.rows
 }
 
-fn expect_plain_choices(bits: BitMatrix, limit: Percent) {
-  (reused, plain) =
-    (reuse_outputs(samples.packed(bits), limit), plain_reuse.reuse_outputs(bits, limit))
-  expect reused.reuses == plain.reuses
-  expect reused.table.lists().nested() == plain.outputs
+fn expect_slow_choices(bits: BitMatrix, limit: Percent) {
+  (reused, slow) =
+    (reuse_outputs(samples.packed(bits), limit), slow_reuse.reuse_outputs(bits, limit))
+  expect reused.reuses == slow.reuses
+  expect reused.table.lists().nested() == slow.outputs
 }
 
-test "the choices are the plain version's" (sample: Sample, limit: Percent) {
-  expect_plain_choices(sample.matrix().to_bits(), limit)
+test "the choices are the slow model's" (sample: Sample, limit: Percent) {
+  expect_slow_choices(sample.matrix().to_bits(), limit)
 }
 
-test "the choices for a large matrix are the plain version's" (
-  sample: LargeSample,
-  limit: Percent,
-) {
-  expect_plain_choices(sample.matrix().to_bits(), limit)
+test "the choices for a large matrix are the slow model's" (sample: LargeSample, limit: Percent) {
+  expect_slow_choices(sample.matrix().to_bits(), limit)
 }

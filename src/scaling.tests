@@ -1,6 +1,6 @@
 import random
 import ./field { Field }
-import ./plain_scaling
+import ./slow_scaling
 import ./samples { LargeSample, Sample }
 
 fn descended(given: Matrix, freedom: Freedom, seed: u32) -> Scaling {
@@ -9,7 +9,7 @@ fn descended(given: Matrix, freedom: Freedom, seed: u32) -> Scaling {
 }
 
 fn total_ones(matrix: Matrix) -> Int {
-  matrix.rows.sum(row => plain_scaling.ones(matrix.field, row))
+  matrix.rows.sum(row => slow_scaling.ones(matrix.field, row))
 }
 
 test "the ones that are counted are those of the bits" (sample: Sample) {
@@ -17,23 +17,20 @@ test "the ones that are counted are those of the bits" (sample: Sample) {
   expect total_ones(matrix) == matrix.to_bits().rows.sum(row => row.size)
 }
 
-fn expect_plain_scaling(given: Matrix, freedom: Freedom, seed: u32) {
-  var rng = random.new(seed), plain_rng = random.new(seed)
+fn expect_slow_scaling(given: Matrix, freedom: Freedom, seed: u32) {
+  var rng = random.new(seed), slow_rng = random.new(seed)
   found = Scaler.new(given, freedom).sparse_scaling(edit rng)
-  expect found.scaling == plain_scaling.sparse_scaling(given, freedom, edit plain_rng)
+  expect found.scaling == slow_scaling.sparse_scaling(given, freedom, edit slow_rng)
   expect found.entries == found.scaling.apply(given).rows.flatten()
-  expect rng.next() == plain_rng.next()
+  expect rng.next() == slow_rng.next()
 }
 
-test "the scaling is the plain version's" (sample: Sample, freedom: Freedom) {
-  expect_plain_scaling(sample.matrix(), freedom, sample.seed)
+test "the scaling is the slow model's" (sample: Sample, freedom: Freedom) {
+  expect_slow_scaling(sample.matrix(), freedom, sample.seed)
 }
 
-test "the scaling of a large matrix is the plain version's" (
-  sample: LargeSample,
-  freedom: Freedom,
-) {
-  expect_plain_scaling(sample.matrix(), freedom, sample.seed)
+test "the scaling of a large matrix is the slow model's" (sample: LargeSample, freedom: Freedom) {
+  expect_slow_scaling(sample.matrix(), freedom, sample.seed)
 }
 
 test "a row of equal elements becomes a row of 1s, in a field of any size" {

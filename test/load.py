@@ -1,7 +1,7 @@
 #!/usr/bin/env python3
 # Runs the built program, $PROGRAM, on the matrices that a storage team compares, and prints the
-# time and memory that each took. All that it prints before the speeds has to be what the plain
-# search printed, so that nobody's stored parity changes with a faster build.
+# time and memory that each took. All that it prints before the speeds has to be what the first,
+# slow search printed, so that nobody's stored parity changes with a faster build.
 import hashlib
 import os
 import subprocess

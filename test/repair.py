@@ -101,8 +101,8 @@ def expect_rules(output, code, lost, wanted, scratch):
 
 def output_for(code, reads, matrix, wanted, options):
     """The XORs and the text that --scale off gives for a repair matrix, with the real names."""
-    plain = run(f"{code.field} --scale off {options}", matrix_text(matrix)).stdout
-    printed, _, steps, cost = plain.split("\n\n")
+    unscaled = run(f"{code.field} --scale off {options}", matrix_text(matrix)).stdout
+    printed, _, steps, cost = unscaled.split("\n\n")
     real = {"d": reads, "p": wanted}
     steps = re.sub(r"([dp])(\d+)", lambda name: real[name[1]][int(name[2])], steps)
     summary = f"Repair\n  rebuilds  {' '.join(wanted)}\n  reads     {' '.join(reads)}"

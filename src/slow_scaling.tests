@@ -1,4 +1,4 @@
-// The plain version of scaling, which has to choose the same factors from the same random numbers.
+// The slow model of scaling, which has to choose the same factors from the same random numbers.
 import random { Rng }
 import ./factors { Factor }
 import ./field { Field }

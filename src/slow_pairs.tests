@@ -1,4 +1,4 @@
-// The plain version of extracting pairs, which has to find the same ones from the same random
+// The slow model of extracting pairs, which has to find the same ones from the same random
 // numbers.
 import random { Rng }
 import ./circuit { Circuit }

@@ -1,4 +1,4 @@
-// The plain version of reusing outputs, which has to make the same choices.
+// The slow model of reusing outputs, which has to make the same choices.
 import bitset { BitSet }
 import ./circuit { Circuit, Reuse }
 import ./matrix { BitMatrix }

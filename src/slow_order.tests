@@ -1,4 +1,4 @@
-// The plain version of ordering, which has to give the same circuit from the same random numbers.
+// The slow model of ordering, which has to give the same circuit from the same random numbers.
 import random { Rng }
 import ./circuit { Circuit }
 
