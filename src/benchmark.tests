@@ -1,11 +1,11 @@
 import tasks
-import ./optimizer { Search }
+import ./optimizer { Settings }
 import ./samples
 import ./scaling { Freedom }
 
 fn solved(freedom: Freedom) -> (Matrix, Solution) {
   given = samples.cauchy(4, 3, 2)
-  found = optimizer.optimize(given, Search { scratch: 2, freedom, tries: 1, seed: 0 })
+  found = optimizer.optimize(given, Settings { scratch: 2, freedom, tries: 1, seed: 0 })
   expect found.fault is none
   (given, found)
 }

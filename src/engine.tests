@@ -1,4 +1,4 @@
-import ./optimizer { Search }
+import ./optimizer { Settings }
 import ./samples { Sample }
 import ./schedule
 
@@ -22,8 +22,8 @@ fn Memory.has_parity(self, bits: BitMatrix) -> Bool {
 }
 
 test "a run gives the slow model's parity, and leaves the data alone" (sample: Sample) {
-  search = Search { scratch: 3, freedom: :off, tries: 1, seed: sample.seed }
-  found = optimizer.optimize(sample.matrix(), search)
+  settings = Settings { scratch: 3, freedom: :off, tries: 1, seed: sample.seed }
+  found = optimizer.optimize(sample.matrix(), settings)
   expect found.fault is none
   (bits, plan) = (sample.matrix().to_bits(), found.plan)
   var rng = random.new(sample.seed)
@@ -48,7 +48,7 @@ test "a run gives the slow model's parity, and leaves the data alone" (sample: S
 
 test "a check leaves nothing of the run in the scratch or the outputs" {
   given = samples.cauchy(4, 3, 2)
-  found = optimizer.optimize(given, Search { scratch: 2, freedom: :off, tries: 1, seed: 0 })
+  found = optimizer.optimize(given, Settings { scratch: 2, freedom: :off, tries: 1, seed: 0 })
   expect found.fault is none and found.plan.scratch > 0
   var rng = random.new(1)
   var memory = Memory.random(found.plan, 2, edit rng)

@@ -6,7 +6,7 @@ import system
 import ./benchmark { DataSize }
 import ./field { Field, Width }
 import ./matrix { Matrix }
-import ./optimizer { Search, Solution, Tries }
+import ./optimizer { Settings, Solution, Tries }
 import ./repair
 import ./report
 import ./scaling { Freedom }
@@ -178,7 +178,7 @@ fn encode(options: Options) {
   given = code.matrix
   tries = options.tries else optimizer.default_tries(given)
   freedom = chosen_freedom(options, code)
-  search = Search { scratch: options.scratch, freedom, tries, seed: options.seed }
+  search = Settings { scratch: options.scratch, freedom, tries, seed: options.seed }
   found = match options.plain.first() {
     some(name) => optimize_with_plain_shard(given, name, search)
     none => optimizer.optimize(given, search)
@@ -188,7 +188,7 @@ fn encode(options: Options) {
   finish(given, found, size, options.seed)
 }
 
-fn optimize_with_plain_shard(given: Matrix, name: Str, search: Search) -> Solution {
+fn optimize_with_plain_shard(given: Matrix, name: Str, search: Settings) -> Solution {
   some(:parity(row)) = shards.parse_shard(given, name) else fail Failure.bad_input(
     "--plain: expected one parity shard, from p0 to p{given.rows.size - 1}"
   )

@@ -16,7 +16,7 @@ import ./schedule { Schedule }
 
 pub type Tries = Int where 1 <= it <= 1_000_000_000
 
-pub data Search { scratch: Size, freedom: Freedom, tries: Tries, seed: u64 }
+pub data Settings { scratch: Size, freedom: Freedom, tries: Tries, seed: u64 }
 
 // The matrix is the scaled one, which is what the schedule computes. If the search had a fault,
 // this is the direct method on the given matrix.
@@ -63,19 +63,22 @@ pub spec fn has_plain_row(found: Solution, given: Matrix, row: Size) -> Bool {
     and rules.is_plain_row(found.matrix.rows[row], given.rows[row])
 }
 
-pub fn optimize(given: Matrix, search: Search) -> Solution {
-  claim keeps_rules(result, given, search.scratch, search.freedom)
+pub fn optimize(given: Matrix, settings: Settings) -> Solution {
+  claim keeps_rules(result, given, settings.scratch, settings.freedom)
 
   // With nothing to read, all there is to do is to clear the outputs.
   if given.columns == 0 { return direct(given, none) }
-  decide(given, search, best_of_all(given, search))
+  decide(given, settings, best_of_all(given, settings))
 }
 
 // Makes this row's shard a plain XOR. The direct method on the given matrix wouldn't, so there's
 // nothing to fall back on, and this fails with the Fault instead.
-pub fn optimize_with_plain_row(given: Matrix, row: Size, search: Search) -> Solution {
-  require row < given.rows.size, search.freedom is :both
-  claim if succeeds { keeps_rules(result, given, search.scratch, search.freedom) }
+pub fn optimize_with_plain_row(given: Matrix, row: Size, settings: Settings) -> Solution {
+  require row < given.rows.size, settings.freedom is :both
+  claim if succeeds {
+    keeps_rules(result, given, settings.scratch, settings.freedom)
+  }
+
   claim if succeeds { has_plain_row(result, given, row) }
   claim if fails TooCostly(cost) {
     cost.xors > cost.direct_xors
@@ -85,18 +88,21 @@ pub fn optimize_with_plain_row(given: Matrix, row: Size, search: Search) -> Solu
   division = Scaling.dividing_by_row(given, row)
 
   // No factor makes a row of 0s and 1s any sparser, so the search leaves that row's at 1.
-  var proposal = best_of_all(division.apply(given), Search { ..search, freedom: :rows })
+  var proposal = best_of_all(division.apply(given), Settings { ..settings, freedom: :rows })
   proposal.scaling.columns = division.columns
-  checked_with_plain_row(given, row, search, proposal)
+  checked_with_plain_row(given, row, settings, proposal)
 }
 
 fn checked_with_plain_row(
   given: Matrix,
   row: Size,
-  search: Search,
+  settings: Settings,
   take proposal: Proposal,
 ) -> Solution {
-  claim if succeeds { keeps_rules(result, given, search.scratch, search.freedom) }
+  claim if succeeds {
+    keeps_rules(result, given, settings.scratch, settings.freedom)
+  }
+
   claim if succeeds { has_plain_row(result, given, row) }
   claim (fails TooCostly(_)) == not rules.costs_at_most_direct((old proposal).plan, given)
 
@@ -104,30 +110,33 @@ fn checked_with_plain_row(
   (xors, direct_xors) = (proposal.plan.xors(), given.to_bits().direct_xors())
   if xors > direct_xors { fail TooCostly { xors, direct_xors } }
 
-  found = checked(given, search, proposal)
+  found = checked(given, settings, proposal)
   if not found.scaling.makes_plain(given, row) { fail Fault.bad_factors }
   proof rules.plain_factors_give_xor(found.plan, found.matrix, given, found.scaling, row)
   found
 }
 
 // Whatever the search proposes, the answer keeps the rules.
-fn decide(given: Matrix, search: Search, take proposal: Proposal) -> Solution {
-  claim keeps_rules(result, given, search.scratch, search.freedom)
+fn decide(given: Matrix, settings: Settings, take proposal: Proposal) -> Solution {
+  claim keeps_rules(result, given, settings.scratch, settings.freedom)
   claim result.fault is not none or result.plan == (old proposal).plan
 
-  checked(given, search, proposal) catch fault { direct(given, fault) }
+  checked(given, settings, proposal) catch fault { direct(given, fault) }
 }
 
-fn checked(given: Matrix, search: Search, take proposal: Proposal) -> Solution {
-  claim if succeeds { keeps_rules(result, given, search.scratch, search.freedom) }
+fn checked(given: Matrix, settings: Settings, take proposal: Proposal) -> Solution {
+  claim if succeeds {
+    keeps_rules(result, given, settings.scratch, settings.freedom)
+  }
+
   claim if succeeds { result.plan == (old proposal).plan }
 
   Proposal { scaling, plan } = take proposal
-  if not scaling.is_allowed(given, search.freedom) { fail Fault.bad_factors }
+  if not scaling.is_allowed(given, settings.freedom) { fail Fault.bad_factors }
   undo = scaling.inverse(given.field) else fail Fault.bad_factors
   matrix = scaling.apply(given)
   bits = matrix.to_bits()
-  if plan.scratch > search.scratch { fail Fault.too_much_scratch }
+  if plan.scratch > settings.scratch { fail Fault.too_much_scratch }
   if not check.passes(plan, bits) { fail Fault.wrong_parity }
   if plan.xors() > min(bits.direct_xors(), given.to_bits().direct_xors()) {
     fail Fault.too_many_xors
@@ -162,14 +171,14 @@ fn Candidate.tie_break(edit self) -> (Size, Size) {
 
 // Each try has its own generator, and the earliest wins a tie, so the number of cores doesn't
 // affect the result.
-fn best_of_all(given: Matrix, search: Search) -> Proposal {
+fn best_of_all(given: Matrix, settings: Settings) -> Proposal {
   nothing: Candidate? = none
-  scaler = Scaler.new(given, search.freedom)
+  scaler = Scaler.new(given, settings.freedom)
   var found = parallel.fold(
-    search.tries + 1,
+    settings.tries + 1,
     64,
     nothing,
-    (edit best, index) => try_once(given, scaler, search, index, edit best),
+    (edit best, index) => try_once(given, scaler, settings, index, edit best),
     (edit best, take later) => {
       if take later is some(candidate) { keep_better(edit best, candidate) }
     },
@@ -180,19 +189,19 @@ fn best_of_all(given: Matrix, search: Search) -> Proposal {
 }
 
 // Try 0 is an extra one that leaves the matrix as it is, so a scaling has to beat that one try.
-fn try_once(given: Matrix, scaler: Scaler, search: Search, index: Int, edit best: Candidate?) {
-  var rng = random.stream(search.seed, index)
+fn try_once(given: Matrix, scaler: Scaler, settings: Settings, index: Int, edit best: Candidate?) {
+  var rng = random.stream(settings.seed, index)
   scaled = if index == 0 { scaler.unscaled() } else { scaler.sparse_scaling(edit rng) }
   bits = bit_table.expand(given.field, scaled.entries, given.columns)
   for limit in reuse_limits {
     reused = reuse.reuse_outputs(bits, limit)
-    draft = if search.scratch > 0 {
+    draft = if settings.scratch > 0 {
       pairs.extract_pairs(reused, edit rng)
     } else {
       pairs.without_pairs(reused)
     }
 
-    arranged = order.arrange(draft, search.scratch, edit rng)
+    arranged = order.arrange(draft, settings.scratch, edit rng)
     xors = arranged.xors()
     keep_better(edit best, Candidate { scaling: scaled.scaling, arranged, xors })
   }

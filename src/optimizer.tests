@@ -7,7 +7,7 @@ import ./samples { LargeSample, Sample }
 import ./schedule { Step }
 
 fn shortest(given: Matrix, freedom: Freedom, scratch: Size) -> Schedule {
-  found = optimize(given, Search { scratch, freedom, tries: 3, seed: 0 })
+  found = optimize(given, Settings { scratch, freedom, tries: 3, seed: 0 })
   expect found.fault is none
   found.plan
 }
@@ -28,15 +28,15 @@ test "few of a generous limit's buffers are used" {
 
 test "a matrix that can't be improved is left as it is" {
   given = Matrix { field: Field.standard(8), columns: 3, rows: [[1, 1, 1], [0, 0, 0]] }
-  found = optimize(given, Search { scratch: 4, freedom: :both, tries: 3, seed: 0 })
+  found = optimize(given, Settings { scratch: 4, freedom: :both, tries: 3, seed: 0 })
   expect found.fault is none and found.scaling == Scaling.identity(given)
   expect found.plan == schedule.direct(given.to_bits())
 }
 
 test "a matrix with no columns has its outputs cleared" {
   given = Matrix { field: Field.standard(2), columns: 0, rows: [[]] }
-  search = Search { scratch: 4, freedom: :off, tries: default_tries(given), seed: 0 }
-  found = optimize(given, search)
+  settings = Settings { scratch: 4, freedom: :off, tries: default_tries(given), seed: 0 }
+  found = optimize(given, settings)
   expect found.fault is none
   expect found.plan.steps == [Step { target: 0, sources: [] }, Step { target: 1, sources: [] }]
 }
@@ -47,17 +47,17 @@ test "the default is 255 tries for a small matrix, and 3 for a large one" {
 }
 
 // The whole search from the slow models, with a schedule made for every circuit.
-fn slow_search(given: Matrix, search: Search) -> Solution {
+fn slow_search(given: Matrix, settings: Settings) -> Solution {
   var found = List<Solution>()
-  for index in 0..=search.tries {
-    var rng = random.stream(search.seed, index)
-    freedom = if index == 0 { Freedom.off } else { search.freedom }
+  for index in 0..=settings.tries {
+    var rng = random.stream(settings.seed, index)
+    freedom = if index == 0 { Freedom.off } else { settings.freedom }
     factors = slow_scaling.sparse_scaling(given, freedom, edit rng)
     matrix = factors.apply(given)
     for limit in [100, 85, 0] {
       var circuit = slow_reuse.reuse_outputs(matrix.to_bits(), limit)
-      if search.scratch > 0 { circuit = slow_pairs.extract_pairs(circuit, edit rng) }
-      plan = buffers.assign(slow_order.arrange(circuit, search.scratch, edit rng))
+      if settings.scratch > 0 { circuit = slow_pairs.extract_pairs(circuit, edit rng) }
+      plan = buffers.assign(slow_order.arrange(circuit, settings.scratch, edit rng))
       found.push(Solution { scaling: factors, matrix, plan })
     }
   }
@@ -67,8 +67,8 @@ fn slow_search(given: Matrix, search: Search) -> Solution {
 }
 
 test "the solution is the slow search's" (sample: Sample, scratch: u8, freedom: Freedom) {
-  search = Search { scratch: scratch % 6, freedom, tries: 2, seed: sample.seed }
-  expect optimize(sample.matrix(), search) == slow_search(sample.matrix(), search)
+  settings = Settings { scratch: scratch % 6, freedom, tries: 2, seed: sample.seed }
+  expect optimize(sample.matrix(), settings) == slow_search(sample.matrix(), settings)
 }
 
 test "the solution for a large matrix is the slow search's" (
@@ -76,24 +76,24 @@ test "the solution for a large matrix is the slow search's" (
   scratch: u8,
   freedom: Freedom,
 ) {
-  (given, search) = (sample.matrix(), Search { scratch, freedom, tries: 1, seed: sample.seed })
-  expect optimize(given, search) == slow_search(given, search)
+  (given, settings) = (sample.matrix(), Settings { scratch, freedom, tries: 1, seed: sample.seed })
+  expect optimize(given, settings) == slow_search(given, settings)
 }
 
 test "the solution for a real code is the slow search's" {
   given = each(samples.cauchy(8, 10, 4), samples.cauchy(16, 5, 3))
-  search = Search { scratch: each(2, 100), freedom: :both, tries: 1, seed: 0 }
-  expect optimize(given, search) == slow_search(given, search)
+  settings = Settings { scratch: each(2, 100), freedom: :both, tries: 1, seed: 0 }
+  expect optimize(given, settings) == slow_search(given, settings)
 }
 
-const small_search = Search { scratch: 2, freedom: :rows, tries: 1, seed: 0 }
+const small_settings = Settings { scratch: 2, freedom: :rows, tries: 1, seed: 0 }
 
 type Slip = scaled_column | outside_field | other_factor | lost_step | more_scratch | wasted_xors
 
 test "a search that slips gives the direct method, and says why" {
   given = samples.cauchy(4, 4, 3)
-  var proposal = best_of_all(given, small_search)
-  expect decide(given, small_search, proposal).fault is none
+  var proposal = best_of_all(given, small_settings)
+  expect decide(given, small_settings, proposal).fault is none
 
   slip = each(Slip.all)
   output = proposal.plan.inputs
@@ -115,18 +115,18 @@ test "a search that slips gives the direct method, and says why" {
   }
 
   plan = schedule.direct(given.to_bits())
-  expect decide(given, small_search, proposal)
+  expect decide(given, small_settings, proposal)
     == Solution { scaling: Scaling.identity(given), matrix: given, plan, fault }
 }
 
-fn expect_as_by_hand(given: Matrix, row: Size, search: Search) {
+fn expect_as_by_hand(given: Matrix, row: Size, settings: Settings) {
   division = Scaling.dividing_by_row(given, row)
-  var by_hand = slow_search(division.apply(given), Search { ..search, freedom: :rows })
+  var by_hand = slow_search(division.apply(given), Settings { ..settings, freedom: :rows })
   by_hand.scaling.columns = division.columns
   if by_hand.plan.xors() > given.to_bits().direct_xors() {
-    expect optimize_with_plain_row(given, row, search) fails TooCostly { .. }
+    expect optimize_with_plain_row(given, row, settings) fails TooCostly { .. }
   } else {
-    expect optimize_with_plain_row(given, row, search) == by_hand
+    expect optimize_with_plain_row(given, row, settings) == by_hand
   }
 }
 
@@ -137,27 +137,27 @@ test "a plain row gives what dividing by hand and scaling the rows would" (
 ) {
   given = sample.matrix()
   row = pick % given.rows.size
-  search = Search { scratch: scratch % 6, freedom: :both, tries: 2, seed: sample.seed }
-  expect_as_by_hand(given, row, search)
+  settings = Settings { scratch: scratch % 6, freedom: :both, tries: 2, seed: sample.seed }
+  expect_as_by_hand(given, row, settings)
 }
 
 test "a plain row is refused only while it costs more than the direct method as given" {
   rows: List<List<u32>> = [[1, 2, 3], [1, 1, 0], [0, 1, 1], [1, 0, 1]]
   given = Matrix { field: Field.standard(2), columns: 3, rows }
-  search = Search { scratch: 0, freedom: :both, tries: 255, seed: 0 }
-  expect optimize_with_plain_row(given, 0, search) fails TooCostly { xors: 13, direct_xors: 12 }
-  expect optimize_with_plain_row(given, 0, Search { ..search, scratch: 16 }).plan.xors() == 11
-  for row in 0..rows.size { expect_as_by_hand(given, row, search) }
+  settings = Settings { scratch: 0, freedom: :both, tries: 255, seed: 0 }
+  expect optimize_with_plain_row(given, 0, settings) fails TooCostly { xors: 13, direct_xors: 12 }
+  expect optimize_with_plain_row(given, 0, Settings { ..settings, scratch: 16 }).plan.xors() == 11
+  for row in 0..rows.size { expect_as_by_hand(given, row, settings) }
 
   tied = Matrix { ..given, rows: [[1, 1, 1]] }
-  expect optimize_with_plain_row(tied, 0, search).plan == schedule.direct(tied.to_bits())
+  expect optimize_with_plain_row(tied, 0, settings).plan == schedule.direct(tied.to_bits())
 }
 
 test "a right schedule is a fault if its row isn't plain, and a wrong one if it is" {
-  (given, search) = (samples.cauchy(4, 4, 3), Search { ..small_search, freedom: :both })
-  var proposal = best_of_all(given, small_search)
-  expect checked_with_plain_row(given, 0, search, proposal) fails Fault.bad_factors
+  (given, settings) = (samples.cauchy(4, 4, 3), Settings { ..small_settings, freedom: :both })
+  var proposal = best_of_all(given, small_settings)
+  expect checked_with_plain_row(given, 0, settings, proposal) fails Fault.bad_factors
 
   proposal.scaling = Scaling.dividing_by_row(given, 0)
-  expect checked_with_plain_row(given, 0, search, proposal) fails Fault.wrong_parity
+  expect checked_with_plain_row(given, 0, settings, proposal) fails Fault.wrong_parity
 }

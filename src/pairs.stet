@@ -58,17 +58,17 @@ pub fn without_pairs(start: Reused) -> Draft {
 // There are many ties, and `rng` breaks them, so another call may find a shorter circuit.
 pub fn extract_pairs(take start: Reused, edit rng: Rng) -> Draft {
   var draft = without_pairs(start)
-  var search = Search.new(take start.table, replace(edit draft.rows_with, Lists.new()))
-  while search.bounds.max() is some(level) and level >= 2 { search.exhaust(level, edit rng) }
-  search.skip_unused(edit rng)
-  draft.temps = merged_pairs(draft.inputs, search.pairs, edit search.rows_with)
-  draft.output_xors -= search.terms_saved
-  Draft { ..draft, rows_with: take search.rows_with }
+  var extractor = Extractor.new(take start.table, replace(edit draft.rows_with, Lists.new()))
+  while extractor.bounds.max() is some(level) and level >= 2 { extractor.exhaust(level, edit rng) }
+  extractor.skip_unused(edit rng)
+  draft.temps = merged_pairs(draft.inputs, extractor.pairs, edit extractor.rows_with)
+  draft.output_xors -= extractor.terms_saved
+  Draft { ..draft, rows_with: take extractor.rows_with }
 }
 
 // No table of all pairs is kept, as it would grow with the square of the matrix. A pair's count can
 // only fall, so a bound for each value is enough to tell which are worth counting again.
-type Search {
+type Extractor {
   rows_with: Lists,
   finder: Finder,
   bounds: List<u32>,  // No pair with this value is in more rows than this.
@@ -78,14 +78,14 @@ type Search {
   unused_draws: Int = 0,  // Random numbers that are owed, though they decide nothing.
 }
 
-fn Search.new(take table: BitTable, take rows_with: Lists) -> Search {
+fn Extractor.new(take table: BitTable, take rows_with: Lists) -> Extractor {
   bounds = List.filled_by(rows_with.count(), value => u32(rows_with.size_of(value)))
   marks = List.filled(table.rows, u32(0))
   finder = Finder.new(table, rows_with)
-  Search { rows_with, finder, bounds, marks }
+  Extractor { rows_with, finder, bounds, marks }
 }
 
-fn Search.skip_unused(edit self, edit rng: Rng) {
+fn Extractor.skip_unused(edit self, edit rng: Rng) {
   var skipping = rng
   for _ in 0..replace(edit @unused_draws, 0) { _ = skipping.next() }
   rng = skipping
@@ -93,7 +93,7 @@ fn Search.skip_unused(edit self, edit rng: Rng) {
 
 // Extracts every pair that's in `level` rows, given that none is in more. Values that are in few
 // rows go first, since they have the fewest other chances of a partner.
-fn Search.exhaust(edit self, level: u32, edit rng: Rng) {
+fn Extractor.exhaust(edit self, level: u32, edit rng: Rng) {
   var waiting = positions_of(level, @bounds)
   @skip_unused(edit rng)
   rng.shuffle(edit waiting)
@@ -148,7 +148,7 @@ fn longest_first(values: [u32], rows_with: Lists) -> List<u32> {
 
 // Of the partners that were just found, returns the one in the fewest rows. Each takes a random
 // number, and the lowest decides between equals.
-inline fn Search.break_tie(edit self, edit rng: Rng) -> u32 {
+inline fn Extractor.break_tie(edit self, edit rng: Rng) -> u32 {
   var best = @finder.ties[0], fewest = Int.max_value(), equals = 0
   for term in @finder.ties {
     rows = @rows_with.size_of(term)
@@ -175,7 +175,7 @@ inline fn Search.break_tie(edit self, edit rng: Rng) -> u32 {
 }
 
 // Makes a temporary of two values, puts it in each row that has both, and returns its number.
-inline fn Search.extract(edit self, a: u32, b: u32) -> u32 {
+inline fn Extractor.extract(edit self, a: u32, b: u32) -> u32 {
   temp = u32(@rows_with.count())
   for row in @rows_with.of(b) { @marks[row] = temp }
   @rows_with.split(a, row => replace(edit @marks[row], 0) == temp)

@@ -2,7 +2,7 @@
 import ./basis { Basis, Recipe }
 import ./choices
 import ./matrix { Matrix }
-import ./optimizer { Search, Solution, Tries }
+import ./optimizer { Settings, Solution, Tries }
 import ./repair_check
 import ./repair_rules
 import ./shards { Request, Shard }
@@ -41,7 +41,8 @@ pub fn plan(code: Matrix, request: Request, scratch: Size, tries: Tries?, seed: 
   var best: Repair? = none
   for recipe in choices.shortlist(code, request) {
     count = tries else optimizer.default_tries(recipe.matrix)
-    next = search_for(recipe, code, request, Search { scratch, freedom: :off, tries: count, seed })
+    next =
+      search_for(recipe, code, request, Settings { scratch, freedom: :off, tries: count, seed })
     if next.found.fault is not none { return next }
     if best is some(known) and known.found.plan.xors() <= next.found.plan.xors() { continue }
     best = next
@@ -50,15 +51,15 @@ pub fn plan(code: Matrix, request: Request, scratch: Size, tries: Tries?, seed: 
   best else fail BeyondRepair { undetermined: undetermined(code, request) }
 }
 
-fn search_for(recipe: Recipe, code: Matrix, request: Request, search: Search) -> Repair {
-  proved require search.freedom is :off
-  claim keeps_rules(result, code, request, search.scratch)
+fn search_for(recipe: Recipe, code: Matrix, request: Request, settings: Settings) -> Repair {
+  proved require settings.freedom is :off
+  claim keeps_rules(result, code, request, settings.scratch)
 
   if not repair_check.passes(recipe, code, request) {
     panic("a repair matrix doesn't fit the code")
   }
 
-  found = optimizer.optimize(recipe.matrix, search)
+  found = optimizer.optimize(recipe.matrix, settings)
   proof repair_rules.right_rows_give_back(
     found.plan, code, recipe.reads, request.wanted, recipe.matrix,
   )

@@ -5,12 +5,13 @@ import ./samples { Damage, Sample }
 test "the first of the shortest schedules wins" {
   code = samples.cauchy(4, 4, 4)
   request = shards.parse_request(code, [each("d0", "d2", "d0,d1", "d1,d3", "d2,d3,p1")], [])
-  search = Search { scratch: each(0, 2), freedom: :off, tries: 1, seed: 5 }
+  settings = Settings { scratch: each(0, 2), freedom: :off, tries: 1, seed: 5 }
   all = choices.shortlist(code, request).map(recipe => {
-    Repair { recipe, found: optimizer.optimize(recipe.matrix, search) }
+    Repair { recipe, found: optimizer.optimize(recipe.matrix, settings) }
   })
 
-  expect plan(code, request, search.scratch, 1, 5) == all.sorted_by(one => one.found.plan.xors())[0]
+  expect plan(code, request, settings.scratch, 1, 5)
+    == all.sorted_by(one => one.found.plan.xors())[0]
 }
 
 test "rank breaks a tie" {

@@ -1,11 +1,11 @@
 import random { Rng }
-import ./optimizer { Search }
+import ./optimizer { Settings }
 import ./repair
 import ./report
 import ./samples { Sample }
 import ./shards
 
-const one_try = Search { scratch: 1, freedom: :both, tries: 1, seed: 0 }
+const one_try = Settings { scratch: 1, freedom: :both, tries: 1, seed: 0 }
 
 fn small_output() -> Text {
   given = samples.cauchy(8, 2, 2)

@@ -7,11 +7,11 @@ import ./circuit { Circuit }
 pub fn extract_pairs(take start: Circuit, edit rng: Rng) -> Circuit {
   require start.temps.is_empty()
 
-  var search = Search.new(start)
-  while search.bounds.max() is some(level) and level >= 2 { search.exhaust(level, edit rng) }
+  var extractor = Extractor.new(start)
+  while extractor.bounds.max() is some(level) and level >= 2 { extractor.exhaust(level, edit rng) }
 
   // A pair that only went into a larger one saves nothing by having a buffer.
-  paired = search.circuit
+  paired = extractor.circuit
   counts = paired.use_counts()
   paired.without_temps(temp => counts[paired.inputs + temp] <= 1)
 }
@@ -19,7 +19,7 @@ pub fn extract_pairs(take start: Circuit, edit rng: Rng) -> Circuit {
 // Each list has an item for each value. No table of all pairs is kept, as it would grow with the
 // square of the matrix. A pair's count can only fall, so a bound for each value is enough to tell
 // which are worth counting again.
-type Search {
+type Extractor {
   circuit: Circuit,
   rows_with: List<List<Size>>,
   bounds: List<Int>,     // No pair with this value is in more rows than this.
@@ -27,7 +27,7 @@ type Search {
   partners: List<Size>,  // Room for `tally`, which needs one item more.
 }
 
-fn Search.new(take start: Circuit) -> Search {
+fn Extractor.new(take start: Circuit) -> Extractor {
   var rows_with = List.filled(start.inputs, List<Size>())
   for row, terms in start.outputs {
     for term in terms { rows_with[term].push(row) }
@@ -35,12 +35,12 @@ fn Search.new(take start: Circuit) -> Search {
 
   bounds = rows_with.map(rows => Int(rows.size))
   (tallies, partners) = (List.filled(start.inputs, u32(0)), List.filled(start.inputs + 1, Size(0)))
-  Search { circuit: start, rows_with, bounds, tallies, partners }
+  Extractor { circuit: start, rows_with, bounds, tallies, partners }
 }
 
 // Extracts every pair that's in `level` rows, given that none is in more. Values that are in few
 // rows go first, since they have the fewest other chances of a partner.
-fn Search.exhaust(edit self, level: Int, edit rng: Rng) {
+fn Extractor.exhaust(edit self, level: Int, edit rng: Rng) {
   var waiting = List<Size>()
   for value, bound in @bounds {
     if bound == level { waiting.push(value) }
@@ -59,7 +59,7 @@ fn Search.exhaust(edit self, level: Int, edit rng: Rng) {
 }
 
 // Returns the term that shares the most rows with this value, and how many rows that is.
-fn Search.best_partner(edit self, value: Size, edit rng: Rng) -> (Size, Int) {
+fn Extractor.best_partner(edit self, value: Size, edit rng: Rng) -> (Size, Int) {
   found = tally(@circuit.outputs, @rows_with[value], edit @tallies, edit @partners)
   @tallies[value] = 0
   var best = value, most = u32(1), best_rank = (Int.max_value(), u64(0))
@@ -89,7 +89,7 @@ fn tally(terms_of: [List<Size>], rows: [Size], edit tallies: [u32], edit seen: [
 }
 
 // Makes a temporary of two values, puts it in each row that has both, and returns its number.
-fn Search.extract(edit self, a: Size, b: Size) -> Size {
+fn Extractor.extract(edit self, a: Size, b: Size) -> Size {
   temp = @rows_with.size
   both = @rows_with[a].filter(row => @rows_with[b].has(row))
   for row in both {
