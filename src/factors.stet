@@ -1,7 +1,6 @@
 // Finds the factor that leaves a row or a column with the fewest ones in its bits.
 import ./field { Field, is_element, product, zero_absorbs }
-
-pub type Factor = u32 where it != 0
+import ./scaling { Factor }
 
 // In a field of up to this many elements, every factor is tried.
 const small_order = 256

@@ -11,7 +11,8 @@ import ./order { Arranged }
 import ./pairs
 import ./reuse { Percent }
 import ./rules
-import ./scaling { Freedom, Scaler, Scaling }
+import ./scaler { Scaler }
+import ./scaling { Freedom, Scaling }
 import ./schedule { Schedule }
 
 pub type Tries = Int where 1 <= it <= 1_000_000_000
@@ -85,7 +86,7 @@ pub fn optimize_with_plain_row(given: Matrix, row: Size, settings: Settings) -> 
       and cost.direct_xors == encoding.direct_cost(given.field, given.rows)
   }
 
-  division = Scaling.dividing_by_row(given, row)
+  division = scaler.dividing_by_row(given, row)
 
   // No factor makes a row of 0s and 1s any sparser, so the search leaves that row's at 1.
   var proposal = best_of_all(division.apply(given), Settings { ..settings, freedom: :rows })

@@ -120,7 +120,7 @@ test "a search that slips gives the direct method, and says why" {
 }
 
 fn expect_as_by_hand(given: Matrix, row: Size, settings: Settings) {
-  division = Scaling.dividing_by_row(given, row)
+  division = scaler.dividing_by_row(given, row)
   var by_hand = slow_search(division.apply(given), Settings { ..settings, freedom: :rows })
   by_hand.scaling.columns = division.columns
   if by_hand.plan.xors() > given.to_bits().direct_xors() {
@@ -158,6 +158,6 @@ test "a right schedule is a fault if its row isn't plain, and a wrong one if it 
   var proposal = best_of_all(given, small_settings)
   expect checked_with_plain_row(given, 0, settings, proposal) fails Fault.bad_factors
 
-  proposal.scaling = Scaling.dividing_by_row(given, 0)
+  proposal.scaling = scaler.dividing_by_row(given, 0)
   expect checked_with_plain_row(given, 0, settings, proposal) fails Fault.wrong_parity
 }

@@ -1,9 +1,8 @@
 // The slow model of scaling, which has to choose the same factors from the same random numbers.
 import random { Rng }
-import ./factors { Factor }
 import ./field { Field }
 import ./matrix { Matrix }
-import ./scaling { Freedom, Scaling }
+import ./scaling { Factor, Freedom, Scaling }
 
 pub fn sparse_scaling(given: Matrix, freedom: Freedom, edit rng: Rng) -> Scaling {
   found = List.filled_by(4, _ => descend(given, freedom, edit rng))

@@ -1,5 +1,5 @@
 // The lemmas for keeping the scaled entries in one list, and multiplying a line of them at a time.
-part of scaling
+part of scaler
 
 proof fn factor_moves_out(field: Field, entry: u32, by_row: u32, by_column: u32, factor: u32) {
   require is_element(field, entry),
