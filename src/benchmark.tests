@@ -1,7 +1,8 @@
 import tasks
-import ./optimizer { Settings }
+import ./optimizer
 import ./samples
 import ./scaling { Freedom }
+import ./search { Settings }
 
 fn solved(freedom: Freedom) -> (Matrix, Solution) {
   given = samples.cauchy(4, 3, 2)

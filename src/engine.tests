@@ -1,6 +1,7 @@
-import ./optimizer { Settings }
+import ./optimizer
 import ./samples { Sample }
 import ./schedule
+import ./search { Settings }
 
 fn Memory.word(self, stripe: Int, buffer: Int, at: Int) -> u64 {
   @words[(@scratch + stripe * @stripe_size() + buffer) * packet_words + at]

@@ -6,10 +6,12 @@ import system
 import ./benchmark { DataSize }
 import ./field { Field, Width }
 import ./matrix { Matrix }
-import ./optimizer { Settings, Solution, Tries }
+import ./optimizer { Solution }
+import ./plain
 import ./repair
 import ./report
 import ./scaling { Freedom }
+import ./search { Settings, Tries }
 import ./shards
 import ./saved
 import ./rules
@@ -142,7 +144,7 @@ fn encode(options: Options) {
     last read_code returned input
       and input.matrix == matrix
       and limit == options.scratch
-      and optimizer.keeps_rules(shown, matrix, options.scratch, options.scale else :both)
+      and rules.keeps_rules(shown, matrix, options.scratch, options.scale else :both)
   }
 
   // From a saved output, the matrix stays, and the old and new steps give the same parity.
@@ -159,7 +161,7 @@ fn encode(options: Options) {
   claim before report.solution_text(matrix, shown, _) {
     if options.plain.first() is some(name) {
       last shards.parse_shard(matrix, name) returned some(:parity(row))
-        and optimizer.has_plain_row(shown, matrix, row)
+        and rules.has_plain_row(shown, matrix, row)
     }
   }
 
@@ -176,26 +178,26 @@ fn encode(options: Options) {
   size = chosen_size(options)
   code = read_code(options)
   given = code.matrix
-  tries = options.tries else optimizer.default_tries(given)
+  tries = options.tries else search.default_tries(given)
   freedom = chosen_freedom(options, code)
-  search = Settings { scratch: options.scratch, freedom, tries, seed: options.seed }
+  chosen = Settings { scratch: options.scratch, freedom, tries, seed: options.seed }
   found = match options.plain.first() {
-    some(name) => optimize_with_plain_shard(given, name, search)
-    none => optimizer.optimize(given, search)
+    some(name) => optimize_with_plain_shard(given, name, chosen)
+    none => optimizer.optimize(given, chosen)
   }
 
   print(report.solution_text(given, found, options.scratch))
   finish(given, found, size, options.seed)
 }
 
-fn optimize_with_plain_shard(given: Matrix, name: Str, search: Settings) -> Solution {
+fn optimize_with_plain_shard(given: Matrix, name: Str, chosen: Settings) -> Solution {
   some(:parity(row)) = shards.parse_shard(given, name) else fail Failure.bad_input(
     "--plain: expected one parity shard, from p0 to p{given.rows.size - 1}"
   )
 
-  optimizer.optimize_with_plain_row(given, row, search) catch e {
+  plain.optimize(given, row, chosen) catch e {
     fail match e {
-      optimizer.TooCostly(cost) => Failure.bad_input(
+      plain.TooCostly(cost) => Failure.bad_input(
         "--plain: the best schedule found takes {cost.xors} XORs, "
           + "but the direct method on your matrix only takes {cost.direct_xors}"
       )

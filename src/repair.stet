@@ -2,9 +2,11 @@
 import ./basis { Basis, Recipe }
 import ./choices
 import ./matrix { Matrix }
-import ./optimizer { Settings, Solution, Tries }
+import ./optimizer { Solution }
 import ./repair_check
 import ./repair_rules
+import ./rules
+import ./search { Settings, Tries }
 import ./shards { Request, Shard }
 
 // The schedule's inputs are the shards that the recipe reads, and its outputs those it rebuilds.
@@ -19,7 +21,7 @@ pub spec fn keeps_rules(repair: Repair, code: Matrix, request: Request, scratch:
     and recipe.matrix.field == code.field
     and repair_rules.gives_back(found.plan, code, recipe.reads, request.wanted)
     and repair_rules.keeps_to_shards(found.plan, code, recipe.reads, request)
-    and optimizer.keeps_rules(found, recipe.matrix, scratch, :off)
+    and rules.keeps_rules(found, recipe.matrix, scratch, :off)
 }
 
 pub spec fn are_beyond_repair(named: [Shard], code: Matrix, request: Request) -> Bool {
@@ -40,7 +42,7 @@ pub fn plan(code: Matrix, request: Request, scratch: Size, tries: Tries?, seed: 
 
   var best: Repair? = none
   for recipe in choices.shortlist(code, request) {
-    count = tries else optimizer.default_tries(recipe.matrix)
+    count = tries else search.default_tries(recipe.matrix)
     next =
       search_for(recipe, code, request, Settings { scratch, freedom: :off, tries: count, seed })
     if next.found.fault is not none { return next }

@@ -2,11 +2,34 @@
 import ./check { after, bit_of, is_right, is_safe }
 import ./encoding { holds, is_expansion, parity }
 import ./field { Field, is_element, one_is_neutral, product }
+import ./losses
 import ./matrix { BitMatrix, Matrix }
+import ./optimizer { Solution }
 import ./scaling { Freedom, Scaling }
 import ./schedule { Schedule }
 
 part proofs/rules
+
+// Rules 1 to 5, which every solution keeps.
+pub spec fn keeps_rules(found: Solution, given: Matrix, scratch: Int, freedom: Freedom) -> Bool {
+  gives_parity(found.plan, found.matrix)
+    and costs_at_most_direct(found.plan, found.matrix)
+    and costs_at_most_direct(found.plan, given)
+    and keeps_to_buffers(found.plan, scratch)
+    and is_scaled(found.matrix, given, found.scaling)
+    and is_within(found.scaling, freedom)
+    // The code is as safe as the given one, and with no scaling, stored parity stays valid.
+    and losses.repairs_the_same(found.matrix, given)
+    and (freedom is not :off or found.matrix == given)
+}
+
+// What --plain asks of a solution, on top of those.
+pub spec fn has_plain_row(found: Solution, given: Matrix, row: Size) -> Bool {
+  gives_plain_xor(found.plan, given, row)
+    and are_plain_factors(found.scaling, given, row)
+    and row < found.matrix.rows.size
+    and is_plain_row(found.matrix.rows[row], given.rows[row])
+}
 
 // Rule 1. Any data ends with the matrix's parity, whatever the other buffers started with.
 pub spec fn gives_parity(plan: Schedule, matrix: Matrix) -> Bool {

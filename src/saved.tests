@@ -1,8 +1,9 @@
 import random { Rng }
-import ./optimizer { Settings }
+import ./optimizer
 import ./repair
 import ./report
 import ./samples { Sample }
+import ./search { Settings }
 import ./shards
 
 const one_try = Settings { scratch: 1, freedom: :both, tries: 1, seed: 0 }
