@@ -29,8 +29,8 @@ pub fn Scaler.new(given: Matrix, freedom: Freedom) -> Scaler {
   Scaler { given, freedom, chooser: Chooser.new(given.field) }
 }
 
-// A scaling, with the entries that it gives, row by row, and how many ones their bits have.
-pub data Scaled { scaling: Scaling, entries: List<u32>, ones: Int = 0 }
+// A scaling, with the entries that it gives, row by row.
+pub data Scaled { scaling: Scaling, entries: List<u32> }
 
 // The factors are allowed, and the entries are the ones that they give.
 pub spec fn Scaled.is_sound(self, given: Matrix, freedom: Freedom) -> Bool {
@@ -70,14 +70,17 @@ pub fn Scaler.sparse_scaling(self, edit rng: Rng) -> Scaled {
 
   if @freedom is :off { return @unscaled() }
   var best = @descend(edit rng)
-  if @freedom is :rows { return best }
+  if @freedom is :rows { return best.scaled }
   for _ in 1..descents_per_try {
     other = @descend(edit rng)
     if other.ones < best.ones { best = other }
   }
 
-  best
+  best.scaled
 }
+
+// Where a descent ends, and how many ones the bits of its entries have.
+data Descent { scaled: Scaled, ones: Int }
 
 type Side = rows | columns
 
@@ -87,9 +90,9 @@ spec fn may_scale(side: Side, freedom: Freedom) -> Bool {
 
 // Gives each row and each column its best factor in turn, until none of them gains. That ends at a
 // local minimum, which depends on the random factors that it starts from.
-fn Scaler.descend(self, edit rng: Rng) -> Scaled {
+fn Scaler.descend(self, edit rng: Rng) -> Descent {
   proved require @freedom is not :off
-  claim result.is_sound(@given, @freedom)
+  claim result.scaled.is_sound(@given, @freedom)
 
   var scaled = @unscaled()
   if @freedom is :both {
@@ -98,35 +101,36 @@ fn Scaler.descend(self, edit rng: Rng) -> Scaled {
     }
   }
 
-  _ = @improve(edit scaled, :rows)
+  var side = Side.rows, ones = @improve(edit scaled, side)
+  while @freedom is :both {
+    side = if side is :rows { :columns } else { :rows }
+    left = @improve(edit scaled, side)
 
-  // Once one side gains nothing, the other is as it was last left, which is at its best.
-  while @freedom is :both and @improve(edit scaled, :columns) and @improve(edit scaled, :rows) {}
+    // Once one side gains nothing, the other is as it was last left, which is at its best.
+    if left == ones { break }
+    ones = left
+  }
 
-  scaled
+  Descent { scaled, ones }
 }
 
-// Gives each line of one side its best factor, and says if any gained.
-fn Scaler.improve(self, edit scaled: Scaled, side: Side) -> Bool {
+// Gives each line of one side its best factor, and returns how many ones that leaves.
+fn Scaler.improve(self, edit scaled: Scaled, side: Side) -> Int {
   proved require scaled.is_sound(@given, @freedom) and may_scale(side, @freedom)
   claim scaled.is_sound(@given, @freedom)
 
   (rows, columns) = (@given.rows.size, @given.columns)
   (lines, length) = if side is :rows { (rows, columns) } else { (columns, rows) }
-  var elements = List.filled(length, u32(0)), has_gained = false
-  scaled.ones = 0
+  var elements = List.filled(length, u32(0)), total = 0
   for line in 0..lines {
     (first, stride) = @locate(side, line)
     for n, edit element in elements { element = scaled.entries[first + n * stride] }
     (factor, ones) = @chooser.best_factor(elements)
-    scaled.ones += ones
-    if factor != 1 {
-      @scale(edit scaled, side, line, factor)
-      has_gained = true
-    }
+    total += ones
+    if factor != 1 { @scale(edit scaled, side, line, factor) }
   }
 
-  has_gained
+  total
 }
 
 fn Scaler.scale(self, edit scaled: Scaled, side: Side, line: Size, factor: Factor) {
