@@ -113,13 +113,3 @@ pub fn Lists.inverted(self, limit: Size) -> Lists {
 pub fn Lists.nested(self) -> List<List<Size>> {
   List.filled_by(@count(), list => @of(list).map(item => Size(item)))
 }
-
-pub fn Lists.of_nested(nested: [List<Size>]) -> Lists {
-  var lists = Lists {}
-  for items in nested {
-    for item in items { lists.add(u32(item)) }
-    lists.finish()
-  }
-
-  lists
-}

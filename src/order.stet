@@ -20,9 +20,7 @@ pub type Arranged {
 }
 
 pub fn arrange(take draft: Draft, limit: Size, edit rng: Rng) -> Arranged {
-  if limit == 0 and draft.temps.count() > 0 {
-    return arrange(Draft.of(draft.circuit().without_temps(_ => true)), 0, edit rng)
-  }
+  require limit > 0 or draft.temps.count() == 0
 
   var walk = Walk.new(draft, limit)
   var starts = List.filled_by(draft.temps.count(), temp => u32(temp))

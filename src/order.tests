@@ -7,8 +7,23 @@ import ./slow_pairs
 import ./slow_reuse
 import ./samples { LargeSample, Sample }
 
+// With no scratch, the search extracts no pairs, so a draft then has no temporaries.
+fn draft_of(given: Circuit, limit: Size) -> Draft {
+  circuit = given.without_temps(_ => limit == 0)
+  rows = circuit.outputs
+  Draft {
+    inputs: circuit.inputs,
+    outputs: rows.size,
+    temps: samples.lists_of(circuit.temps),
+    rows_with: samples.lists_of(rows).inverted(circuit.inputs + circuit.temps.size),
+    reuses: circuit.reuses,
+    output_xors: rows.sum(terms => max(terms.size - 1, 0))
+      + circuit.reuses.count(reuse => not rows[reuse.output].is_empty()),
+  }
+}
+
 fn arranged_circuit(circuit: Circuit, limit: Size, edit rng: Rng) -> Circuit {
-  arrange(Draft.of(circuit), limit, edit rng).circuit()
+  arrange(draft_of(circuit, limit), limit, edit rng).circuit()
 }
 
 // Each output's inputs, which no change of order may affect.
@@ -58,7 +73,7 @@ fn expect_slow_order(bits: BitMatrix, limit: Size, seed: u32) {
   var rng = random.new(seed)
   paired = slow_pairs.extract_pairs(slow_reuse.reuse_outputs(bits, 100), edit rng)
   var slow_rng = copy rng
-  arranged = arrange(Draft.of(paired), limit, edit rng)
+  arranged = arrange(draft_of(paired, limit), limit, edit rng)
   plan = buffers.assign(slow_order.arrange(paired, limit, edit slow_rng))
   expect buffers.assign(arranged.circuit()) == plan and arranged.xors() == plan.xors()
   expect rng.next() == slow_rng.next()

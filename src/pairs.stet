@@ -18,18 +18,6 @@ pub data Draft {
   output_xors: Int,  // What the outputs cost, once the temporaries are there.
 }
 
-pub fn Draft.of(circuit: Circuit) -> Draft {
-  rows = Lists.of_nested(circuit.outputs)
-  Draft {
-    inputs: circuit.inputs,
-    outputs: circuit.outputs.size,
-    temps: Lists.of_nested(circuit.temps),
-    rows_with: rows.inverted(circuit.inputs + circuit.temps.size),
-    reuses: circuit.reuses,
-    output_xors: output_xors(rows, circuit.reuses),
-  }
-}
-
 // A copy isn't an XOR.
 fn output_xors(rows: Lists, reuses: [Reuse]) -> Int {
   var total = reuses.count(reuse => rows.size_of(reuse.output) > 0)

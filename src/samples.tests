@@ -2,6 +2,7 @@
 import random { Rng }
 import ./bit_table { BitTable }
 import ./field { Field, Width }
+import ./lists { Lists }
 import ./matrix { BitMatrix, Matrix }
 import ./shards { Request, Shard }
 
@@ -21,6 +22,16 @@ pub fn packed(bits: BitMatrix) -> BitTable {
   }
 
   table
+}
+
+pub fn lists_of(nested: [List<Size>]) -> Lists {
+  var lists = Lists.new()
+  for items in nested {
+    for item in items { lists.add(u32(item)) }
+    lists.finish()
+  }
+
+  lists
 }
 
 pub type Side = Int where 1 <= it <= 5
