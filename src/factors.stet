@@ -1,5 +1,5 @@
 // Finds the factor that leaves a row or a column with the fewest ones in its bits.
-import ./field { Field, is_element, product, zero_absorbs }
+import ./field { Field, is_element, max_width, product, zero_absorbs }
 import ./scaling { Factor }
 
 // In a field of up to this many elements, every factor is tried.
@@ -155,6 +155,9 @@ fn count_ones(field: Field, elements: [u32]) -> Int {
 const lanes = 16
 const powers = 16
 
+// Each power takes a window of as many shifts as the field has bits, and the next starts one later.
+const max_shifts = max_width + powers
+
 type Lanes = [u32; lanes]
 
 spec fn are_elements(field: Field, numbers: Lanes) -> Bool {
@@ -175,7 +178,7 @@ fn best_in_large_field(field: Field, line: [u32]) -> (Factor, Int) {
   }
 
   bases = lowest_factors(field, targets)
-  var totals = [[0; lanes]; 48]
+  var totals = [[0; lanes]; max_shifts]
   for part in line.chunks(most_at_once) { add_ones_of_shifts(edit totals, field, part, bases) }
 
   // An element's bits are those of its first w shifts, so each power has a window of the totals.
@@ -247,14 +250,14 @@ inline fn shift_lanes(field: Field, elements: Lanes) -> Lanes {
 
 // Adds the set bits of element * bases[k] * x^n to totals[n][k], for each element.
 simd fn add_ones_of_shifts(
-  edit totals: [[Int; lanes]; 48],
+  edit totals: [[Int; lanes]; max_shifts],
   field: Field,
   elements: [u32],
   bases: Lanes,
 ) {
   require elements.size <= most_at_once
 
-  var shifts = [bases; 32], sums = [[u32(0); lanes]; 48]
+  var shifts = [bases; max_width], sums = [[u32(0); lanes]; max_shifts]
   for n in 1..field.width { shifts[n] = shift_lanes(field, shifts[n - 1]) }
   for element in elements {
     var multiple = [u32(0); lanes], bits = element

@@ -2,7 +2,9 @@
 // x^i. So adding is XOR, and multiplying is done modulo the field's polynomial.
 part proofs/field_laws
 
-pub type Width = Int where 1 <= it <= 32
+pub const max_width = 32
+
+pub type Width = Int where 1 <= it <= max_width
 
 pub type Field { pub readonly width: Width, pub readonly polynomial: u64 }
   where polynomial >> width == 1
