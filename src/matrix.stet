@@ -39,19 +39,25 @@ pub fn parse_number(word: Str) -> Int? {
   word.parse_digits(10)
 }
 
-// The lines without their comments. A line ends in LF, CR LF or CR, and # starts a comment.
-pub fn content_lines(text: Str) -> List<Text> {
-  text.replace("\r\n", "\n").replace("\r", "\n").lines().map(line => "{line.cut('#').0}")
+// A line without its comment, and its number in the file.
+pub data Line { number: Int, text: Text }
+
+// A line ends in LF, CR LF or CR, and # starts a comment.
+pub fn content_lines(text: Str) -> List<Line> {
+  lines = text.replace("\r\n", "\n").replace("\r", "\n").lines()
+  List.filled_by(lines.size, index => Line { number: index + 1, text: lines[index].cut('#').0 })
 }
 
+pub fn parse(text: Str, field: Field) -> Matrix { parse_lines(content_lines(text), field) }
+
 // Reads a row from each line. Spaces, tabs or commas separate the entries.
-pub fn parse(text: Str, field: Field) -> Matrix {
+pub fn parse_lines(lines: [Line], field: Field) -> Matrix {
   var rows = List<List<u32>>()
-  for index, line in content_lines(text) {
-    row = parse_row(line, index + 1, field)
+  for line in lines {
+    row = parse_row(line.text, line.number, field)
     if row.is_empty() { continue }
     if rows.first() is some(first) and first.size != row.size {
-      fail BadMatrix.uneven(index + 1, row.size, first.size)
+      fail BadMatrix.uneven(line.number, row.size, first.size)
     }
 
     rows.push(row)

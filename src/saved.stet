@@ -1,7 +1,7 @@
 // Reads the code back from the saved output of an encoding run.
 import ./check
 import ./field { Field, Width }
-import ./matrix { BadMatrix, Matrix }
+import ./matrix { BadMatrix, Line, Matrix }
 import ./rules
 import ./schedule { Schedule, Step }
 import ./shards
@@ -40,23 +40,48 @@ const matrix_heading = "Matrix over GF(2^"
 
 // Returns none if the text doesn't begin as an output does.
 pub fn parse(text: Str) -> Output? {
-  lines = matrix.content_lines(text).map(line => "{line.trim()}")
-  top = try lines.find_where(line => not line.is_empty())
-  if lines[top] == "Repair" { fail BadOutput.of_a_repair }
-  heading = try lines[top].strip_prefix(matrix_heading)
+  lines = matrix.content_lines(text).map(line => Line { ..line, text: line.text.trim() })
+  sections = try find_sections(lines)
+  field = parse_field(sections.field) else fail BadOutput.bad_field
+  code = matrix.parse_lines(sections.rows, field) catch e { fail BadOutput.bad_matrix(e) }
+  checked(code, parse_schedule(sections.steps, code))
+}
 
-  steps = lines.find_where(line => line.starts_with("Schedule")) else fail BadOutput.cut_off
-  end = lines[..steps].find_where(line => line.starts_with("Scaling"))
-    else fail BadOutput.no_scaling
-  if lines.count(line => line.contains(matrix_heading)) > 1 { fail BadOutput.two_matrices }
-  field = parse_field(heading) else fail BadOutput.bad_field
+// An output has these sections, in this order, and each begins with a heading:
+//   Matrix    Its heading gives the field, and its rows end at the Scaling heading.
+//   Scaling   This ends at the Schedule heading, and isn't read.
+//   Schedule  Its steps end at the Cost heading, past any blank lines.
+//   Cost      This isn't read, and may be missing.
+//   Speed     The same goes for this.
+data Sections { field: Str, rows: [Line], steps: [Line] }
 
-  // The blank lines give a mistake in a row the line number that it has in the file.
-  code = matrix.parse("\n".repeat(top + 1) + lines[top + 1..end].join("\n"), field) catch e {
-    fail BadOutput.bad_matrix(e)
-  }
+fn find_sections(lines: [Line]) -> Sections? {
+  top = try lines.find_where(line => not line.text.is_empty())
+  if lines[top].text == "Repair" { fail BadOutput.of_a_repair }
+  field = try lines[top].text.strip_prefix(matrix_heading)
 
-  checked(code, parse_schedule(lines, steps + 1, code))
+  (before_schedule, some(after_schedule)) =
+    cut_at_heading(lines[top + 1..], "Schedule") else fail BadOutput.cut_off
+  (rows, some(_)) = cut_at_heading(before_schedule, "Scaling") else fail BadOutput.no_scaling
+  if lines.count(line => line.text.contains(matrix_heading)) > 1 { fail BadOutput.two_matrices }
+
+  (before_speed, _) = cut_at_heading(after_schedule, "Speed")
+  (before_cost, cost) = cut_at_heading(before_speed, "Cost")
+  steps = if cost is none { through_last_step(before_cost) } else { before_cost }
+  Sections { field, rows, steps }
+}
+
+// Returns the lines before the first such heading and those after it, or all the lines and none.
+fn cut_at_heading(lines: [Line], heading: Str) -> ([Line], [Line]?) {
+  at = lines.find_where(line => line.text.starts_with(heading)) else return (lines, none)
+  (lines[..at], lines[at + 1..])
+}
+
+// If the Cost heading is missing or damaged, the steps end with the last paragraph that has an =.
+fn through_last_step(lines: [Line]) -> [Line] {
+  var end = lines.find_last_where(line => line.text.has('=')) else 0
+  while end < lines.size and not lines[end].text.is_empty() { end += 1 }
+  lines[..end]
 }
 
 fn checked(take code: Matrix, take plan: Schedule) -> Output {
@@ -74,28 +99,17 @@ fn parse_field(text: Str) -> Field? {
   Field.with_polynomial(width, u64(polynomial)) catch _ { return none }
 }
 
-// Reads the steps that begin at lines[first].
-fn parse_schedule(lines: [Text], first: Size, code: Matrix) -> Schedule {
+fn parse_schedule(lines: [Line], code: Matrix) -> Schedule {
   width = code.field.width
   var buffers = Map<Text, Size>(), steps = List<Step>()
   for number, name in shards.packet_names(shards.all(code), width) { buffers[name] = number }
-  for at, line in step_lines(lines[first..]) {
-    if line.is_empty() { continue }
-    steps.push(parse_step(line, edit buffers) else fail BadOutput.bad_step(first + at + 1))
+  for line in lines {
+    if line.text.is_empty() { continue }
+    steps.push(parse_step(line.text, edit buffers) else fail BadOutput.bad_step(line.number))
   }
 
   (inputs, outputs) = (code.columns * width, code.rows.size * width)
   Schedule { inputs, outputs, scratch: buffers.size - inputs - outputs, steps }
-}
-
-// The steps run to the Cost heading, past any blank lines. That heading may be missing or damaged,
-// and then they end with the last paragraph that has an = in it.
-fn step_lines(rest: [Text]) -> [Text] {
-  lines = rest[..rest.find_where(line => line.starts_with("Speed")) else rest.size]
-  if lines.find_where(line => line.starts_with("Cost")) is some(cost) { return lines[..cost] }
-  var end = lines.find_last_where(line => line.has('=')) else 0
-  while end < lines.size and not lines[end].is_empty() { end += 1 }
-  lines[..end]
 }
 
 // Reads "a = b ^ c", "a ^= b ^ c" or "a = 0".
