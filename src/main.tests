@@ -1,7 +1,9 @@
 // These tests run the real main on a simulated machine.
 import server/scenarios { CommandResult, run_command, start_command }
+import ./field { Field }
 import ./reader
 import ./samples { Damage, LargeSample, Sample }
+import ./scaling { Freedom }
 
 type FewBuffers = Int where 0 <= it <= 4
 
