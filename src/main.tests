@@ -1,9 +1,11 @@
 // These tests run the real main on a simulated machine.
 import server/scenarios { CommandResult, run_command, start_command }
 import ./field { Field }
+import ./matrix { Matrix }
 import ./reader
 import ./samples { Damage, LargeSample, Sample }
 import ./scaling { Freedom }
+import ./shards
 
 type FewBuffers = Int where 0 <= it <= 4
 
