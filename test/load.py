@@ -9,41 +9,27 @@ import sys
 import tempfile
 import time
 
+sys.dont_write_bytecode = True
+from helpers.algebra import inverse, multiply
+from helpers.program import command, matrix_text
+
 POLYNOMIALS = {8: 0x11D, 16: 0x1100B}
 
 
-def multiply(a, b, bits):
-    product = 0
-    while b:
-        if b & 1:
-            product ^= a
-        a, b = a << 1, b >> 1
-        if a >> bits:
-            a ^= POLYNOMIALS[bits]
-    return product
-
-
-def inverse(element, bits):
-    product = 1
-    for _ in range(1, bits):
-        element = multiply(element, element, bits)
-        product = multiply(product, element, bits)
-    return product
-
-
-def cauchy(data, parity, bits=8):
-    return [[inverse(i ^ (parity + j), bits) for j in range(data)] for i in range(parity)]
+def cauchy(data, parity, width=8):
+    entry = lambda i, j: inverse(i ^ (parity + j), width, POLYNOMIALS[width])
+    return [[entry(i, j) for j in range(data)] for i in range(parity)]
 
 
 def decoder(code):
     """The matrix that rebuilds the first data shards from the other ones and all the parity."""
-    lost, data = len(code), len(code[0])
+    lost, data, polynomial = len(code), len(code[0]), POLYNOMIALS[8]
     rows = [row + [int(i == j) for j in range(lost)] for i, row in enumerate(code)]
     for i in range(lost):
-        factor = inverse(rows[i][i], 8)
-        rows[i] = [multiply(x, factor, 8) for x in rows[i]]
+        factor = inverse(rows[i][i], 8, polynomial)
+        rows[i] = [multiply(x, factor, polynomial) for x in rows[i]]
         for j in set(range(lost)) - {i}:
-            rows[j] = [x ^ multiply(y, rows[j][i], 8) for x, y in zip(rows[j], rows[i])]
+            rows[j] = [x ^ multiply(y, rows[j][i], polynomial) for x, y in zip(rows[j], rows[i])]
     return [row[lost:data + lost] for row in rows]
 
 
@@ -57,11 +43,10 @@ LOAD = [
 
 for name, matrix, options, expected in LOAD:
     with tempfile.TemporaryFile("w+") as given, tempfile.TemporaryFile("w+") as output:
-        given.writelines(" ".join(map(str, row)) + "\n" for row in matrix)
+        given.write(matrix_text(matrix))
         given.seek(0)
         started = time.monotonic()
-        command = [os.environ["PROGRAM"], *options.split()]
-        child = subprocess.Popen(command, stdin=given, stdout=output)
+        child = subprocess.Popen(command(options), stdin=given, stdout=output)
         _, status, usage = os.wait4(child.pid, 0)
         print(f"{name:8}{time.monotonic() - started:6.2f} s{usage.ru_maxrss >> 10:6} MB")
         output.seek(0)

@@ -3,33 +3,15 @@
 # columns by hand, and following the printed steps has to give the shard a plain XOR.
 import os
 import random
-import subprocess
 import sys
 import time
 
 sys.dont_write_bytecode = True
-from model import (
-    any_polynomial, direct_cost, expect_rules, follow, multiply, numbers, parity_packets,
-)
+from helpers.algebra import any_polynomial, direct_cost, inverse, multiply, parity_packets
+from helpers.printed import expect_rules, follow, numbers
+from helpers.program import matrix_text, output_of, run
 
-rng = random.Random(3)
-
-
-def run(options, text):
-    command = [os.environ["PROGRAM"], *options.split()]
-    return subprocess.run(command, input=text, capture_output=True, text=True)
-
-
-def matrix_text(rows):
-    return "".join(" ".join(map(str, row)) + "\n" for row in rows)
-
-
-def inverse(element, width, polynomial):
-    product = 1
-    for _ in range(1, width):
-        element = multiply(element, element, polynomial)
-        product = multiply(product, element, polynomial)
-    return product
+rng, field_rng = random.Random(3), random.Random(1)
 
 
 def steps_of(output):
@@ -41,7 +23,7 @@ def xors_of(output):
 
 
 def try_matrix(given, width, row):
-    polynomial, scratch = any_polynomial(width), rng.choice([0, 1, 16])
+    polynomial, scratch = any_polynomial(width, field_rng), rng.choice([0, 1, 16])
     options = f"-w {width} -p {polynomial} -s {scratch} -t 2 --seed {rng.randrange(9)} --size 0"
     started = time.monotonic()
     ran = run(f"{options} --plain p{row}", matrix_text(given))
@@ -50,7 +32,7 @@ def try_matrix(given, width, row):
 
     factors = [inverse(entry or 1, width, polynomial) for entry in given[row]]
     divided = [[multiply(*pair, polynomial) for pair in zip(line, factors)] for line in given]
-    by_hand = run(f"{options} --scale rows", matrix_text(divided)).stdout
+    by_hand = output_of(f"{options} --scale rows", matrix_text(divided))
     if xors_of(by_hand) > direct_cost(parity_packets(given, width, polynomial)):
         assert (ran.returncode, ran.stdout) == (2, "")
         assert f"--plain: the best schedule found takes {xors_of(by_hand)} XORs" in ran.stderr
@@ -88,9 +70,9 @@ with open(os.path.join(os.path.dirname(__file__), "../examples/cauchy-10-4.txt")
     example = file.read()
 
 for row in range(4):
-    saved = run(f"--plain p{row}", example).stdout
+    saved = output_of(f"--plain p{row}", example)
     assert saved.count("GB/s") == 6
     for lost in range(10):
-        repair = run(f"--lost d{lost} --size 0", saved).stdout
+        repair = output_of(f"--lost d{lost} --size 0", saved)
         reads = [f"d{j}" for j in range(10) if j != lost] + [f"p{row}"]
         assert f"  reads     {' '.join(reads)}\n" in repair and xors_of(repair) == 72

@@ -2,34 +2,24 @@
 # Encodes with the built program, $PROGRAM, and repairs from the saved output. It works out the
 # choices for itself, and follows each printed repair from the survivors' packets alone.
 import itertools
-import os
 import random
 import re
-import subprocess
 import sys
 import time
 
 sys.dont_write_bytecode = True
-from model import any_polynomial, direct_cost, multiply, numbers, parity_packets
+from helpers.algebra import any_polynomial, direct_cost, multiply, parity_packets
+from helpers.printed import numbers
+from helpers.program import matrix_text, output_of, run
 
-rng = random.Random(2)
-
-
-def run(options, text, cores=4):
-    environment = {**os.environ, "STET_CORES": str(cores)}
-    command = [os.environ["PROGRAM"], *options.split()]
-    return subprocess.run(command, input=text, env=environment, capture_output=True, text=True)
-
-
-def matrix_text(rows):
-    return "".join(" ".join(map(str, row)) + "\n" for row in rows)
+rng, field_rng = random.Random(2), random.Random(1)
 
 
 class Code:
     def __init__(self, given, width):
-        self.width, self.polynomial = width, any_polynomial(width)
+        self.width, self.polynomial = width, any_polynomial(width, field_rng)
         self.field = f"-w {width} -p {self.polynomial}"
-        self.saved = run(f"{self.field} -t 1 --size 1", matrix_text(given)).stdout
+        self.saved = output_of(f"{self.field} -t 1 --size 1", matrix_text(given))
         rows = numbers(self.saved.split("\n\n")[0].splitlines()[1:])
         self.data = [f"d{j}" for j in range(len(rows[0]))]
         self.parity = [f"p{i}" for i in range(len(rows))]
@@ -101,7 +91,7 @@ def expect_rules(output, code, lost, wanted, scratch):
 
 def output_for(code, reads, matrix, wanted, options):
     """The XORs and the text that --scale off gives for a repair matrix, with the real names."""
-    unscaled = run(f"{code.field} --scale off {options}", matrix_text(matrix)).stdout
+    unscaled = output_of(f"{code.field} --scale off {options}", matrix_text(matrix))
     printed, _, steps, cost = unscaled.split("\n\n")
     real = {"d": reads, "p": wanted}
     steps = re.sub(r"([dp])(\d+)", lambda name: real[name[1]][int(name[2])], steps)
@@ -132,7 +122,7 @@ def try_small_code():
     assert ran.returncode == 0, ran.stderr
     expect_rules(ran.stdout, code, lost, wanted, scratch)
     if len(lost) > 1 and len(survivors) > 12:
-        assert run(command, code.saved).stdout == ran.stdout
+        assert output_of(command, code.saved) == ran.stdout
         return "any choice"
 
     shortlist = code.shortlist(lost, wanted)

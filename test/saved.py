@@ -1,29 +1,22 @@
 #!/usr/bin/env python3
 # Gives saved outputs back to the built program, $PROGRAM, both intact and edited. It follows each
 # one's steps for itself, and expects the file to open just if they compute its matrix.
-import os
 import random
 import re
-import subprocess
 import sys
 import time
 
 sys.dont_write_bytecode = True
-from model import any_polynomial, numbers, parity_packets
+from helpers.algebra import any_polynomial, parity_packets
+from helpers.printed import numbers
+from helpers.program import matrix_text, output_of, run
 
-rng = random.Random(4)
-
-
-def run(options, text):
-    command = [os.environ["PROGRAM"], "--size", "0", *options.split()]
-    return subprocess.run(command, input=text, capture_output=True, text=True)
+rng, field_rng = random.Random(4), random.Random(1)
 
 
 def encoded(rows, columns, width, polynomial, options):
-    row = lambda: " ".join(str(rng.getrandbits(width)) for _ in range(columns))
-    ran = run(f"-w {width} -p {polynomial} {options}", "\n".join(row() for _ in range(rows)))
-    assert ran.returncode == 0, ran.stderr
-    return ran.stdout
+    given = [[rng.getrandbits(width) for _ in range(columns)] for _ in range(rows)]
+    return output_of(f"--size 0 -w {width} -p {polynomial} {options}", matrix_text(given))
 
 
 def sections(output):
@@ -66,12 +59,12 @@ def make_edit(matrix, steps, width):
 
 
 def try_edited(width):
-    polynomial, options = any_polynomial(width), f"-t 1 -s {rng.choice([0, 2, 64])}"
+    polynomial, options = any_polynomial(width, field_rng), f"-t 1 -s {rng.choice([0, 2, 64])}"
     parts = sections(encoded(rng.randint(1, 4), rng.randint(1, 6), width, polynomial, options))
     matrix, _, steps, _ = parts
     make_edit(matrix, steps, width)
     text = "\n\n".join("\n".join(part) for part in parts)
-    again, repair = run("-t 1 -s 1", text), run("-t 1 -s 1 --lost p0", text)
+    again, repair = run("--size 0 -t 1 -s 1", text), run("--size 0 -t 1 -s 1 --lost p0", text)
     if not computes(steps, matrix, width, polynomial):
         for ran in again, repair:
             assert (ran.returncode, ran.stdout) == (2, "") and "damaged" in ran.stderr, text
@@ -88,8 +81,8 @@ assert outcomes == {"damaged", "opened"}
 large = encoded(20, 200, 16, 0x1100B, "-t 1 -s 64")
 matrix = sections(large)[0]
 started = time.monotonic()
-again = run("-t 1 -s 2", large)
+again = output_of("--size 0 -t 1 -s 2", large)
 print(f"200+20 again: {time.monotonic() - started:.2f} s")
-assert computes(sections(again.stdout)[2], matrix, 16, 0x1100B)
-assert again.stdout == run("-t 1 -s 2 -w 16 --scale off", "\n".join(matrix[1:])).stdout
-assert "damaged" in run("--lost d0", large[:large.rindex(" ^ ")]).stderr
+assert computes(sections(again)[2], matrix, 16, 0x1100B)
+assert again == output_of("--size 0 -t 1 -s 2 -w 16 --scale off", "\n".join(matrix[1:]))
+assert "damaged" in run("--size 0 --lost d0", large[:large.rindex(" ^ ")]).stderr
