@@ -8,18 +8,10 @@ import time
 
 sys.dont_write_bytecode = True
 from helpers.algebra import any_polynomial, direct_cost, inverse, multiply, parity_packets
-from helpers.printed import expect_rules, follow, numbers
+from helpers.printed import ENCODING, REPAIR, count_xors, expect_rules, follow, numbers, sections
 from helpers.program import matrix_text, output_of, run
 
 rng, field_rng = random.Random(3), random.Random(1)
-
-
-def steps_of(output):
-    return output.split("\n\n")[2].splitlines()[1:]
-
-
-def xors_of(output):
-    return "".join(steps_of(output)).count("^")
 
 
 def try_matrix(given, width, row):
@@ -33,18 +25,20 @@ def try_matrix(given, width, row):
     factors = [inverse(entry or 1, width, polynomial) for entry in given[row]]
     divided = [[multiply(*pair, polynomial) for pair in zip(line, factors)] for line in given]
     by_hand = output_of(f"{options} --scale rows", matrix_text(divided))
-    if xors_of(by_hand) > direct_cost(parity_packets(given, width, polynomial)):
+    steps = sections(by_hand, ENCODING)["Schedule"].lines
+    if count_xors(steps) > direct_cost(parity_packets(given, width, polynomial)):
         assert (ran.returncode, ran.stdout) == (2, "")
-        assert f"--plain: the best schedule found takes {xors_of(by_hand)} XORs" in ran.stderr
+        assert f"--plain: the best schedule found takes {count_xors(steps)} XORs" in ran.stderr
         return "too costly"
 
     assert ran.returncode == 0, ran.stderr
-    assert steps_of(ran.stdout) == steps_of(by_hand)
+    parts = sections(ran.stdout, ENCODING)
+    assert parts["Schedule"].lines == steps
     expect_rules(ran.stdout, given, width, polynomial, scratch, "both")
-    by_row, by_column = numbers(ran.stdout.split("\n\n")[1].splitlines()[1:])
+    by_row, by_column = numbers(parts["Scaling"].lines)
     assert by_row[row] == 1 and by_column == factors
 
-    held = follow(steps_of(ran.stdout), len(factors), width)
+    held = follow(steps, len(factors), width)
     members = [j for j, entry in enumerate(given[row]) if entry]
     for packet in range(width):
         assert held[f"p{row}.{packet}"] == sum(held[f"d{j}.{packet}"] for j in members)
@@ -75,4 +69,5 @@ for row in range(4):
     for lost in range(10):
         repair = output_of(f"--lost d{lost} --size 0", saved)
         reads = [f"d{j}" for j in range(10) if j != lost] + [f"p{row}"]
-        assert f"  reads     {' '.join(reads)}\n" in repair and xors_of(repair) == 72
+        assert f"  reads     {' '.join(reads)}\n" in repair
+        assert count_xors(sections(repair, REPAIR)["Schedule"].lines) == 72

@@ -9,7 +9,7 @@ import time
 
 sys.dont_write_bytecode = True
 from helpers.algebra import any_polynomial, direct_cost, multiply, parity_packets
-from helpers.printed import numbers
+from helpers.printed import ENCODING, REPAIR, Section, count_xors, numbers, sections, sections_text
 from helpers.program import matrix_text, output_of, run
 
 rng, field_rng = random.Random(2), random.Random(1)
@@ -20,7 +20,7 @@ class Code:
         self.width, self.polynomial = width, any_polynomial(width, field_rng)
         self.field = f"-w {width} -p {self.polynomial}"
         self.saved = output_of(f"{self.field} -t 1 --size 1", matrix_text(given))
-        rows = numbers(self.saved.split("\n\n")[0].splitlines()[1:])
+        rows = numbers(sections(self.saved, ENCODING, timed=True)["Matrix"].lines)
         self.data = [f"d{j}" for j in range(len(rows[0]))]
         self.parity = [f"p{i}" for i in range(len(rows))]
         units = [[int(name == other) for other in self.data] for name in self.data]
@@ -69,10 +69,10 @@ class Code:
         return {f"{name}.{b}": terms[f"p{i}.{b}"] for i, name in enumerate(names) for b in bits}
 
 
-def expect_rules(output, code, lost, wanted, scratch):
+def expect_repair_rules(parts, code, lost, wanted, scratch):
     """Reading a packet that's neither listed nor written yet is a KeyError."""
-    summary, matrix, steps = [part.splitlines()[1:] for part in output.split("\n\n")[:3]]
-    rebuilds, reads = [re.findall(r"[dp]\d+", line) for line in summary]
+    matrix, steps = numbers(parts["Matrix"].lines), parts["Schedule"].lines
+    rebuilds, reads = [re.findall(r"[dp]\d+", line) for line in parts["Repair"].lines]
     assert rebuilds == wanted and not set(reads) & set(lost)
 
     held, expected = code.packets(reads), code.packets(wanted)
@@ -85,18 +85,20 @@ def expect_rules(output, code, lost, wanted, scratch):
             held[target] ^= held[source]
 
     assert {name: held[name] for name in expected} == expected
-    direct = direct_cost(parity_packets(numbers(matrix), code.width, code.polynomial))
-    assert "".join(steps).count("^") <= direct
+    assert count_xors(steps) <= direct_cost(parity_packets(matrix, code.width, code.polynomial))
 
 
 def output_for(code, reads, matrix, wanted, options):
     """The XORs and the text that --scale off gives for a repair matrix, with the real names."""
     unscaled = output_of(f"{code.field} --scale off {options}", matrix_text(matrix))
-    printed, _, steps, cost = unscaled.split("\n\n")
+    parts = sections(unscaled, ENCODING)
     real = {"d": reads, "p": wanted}
-    steps = re.sub(r"([dp])(\d+)", lambda name: real[name[1]][int(name[2])], steps)
-    summary = f"Repair\n  rebuilds  {' '.join(wanted)}\n  reads     {' '.join(reads)}"
-    return steps.count("^"), "\n\n".join([summary, printed, steps, cost])
+    rename = lambda name: real[name[1]][int(name[2])]
+    steps = [re.sub(r"([dp])(\d+)", rename, step) for step in parts["Schedule"].lines]
+    schedule = Section(parts["Schedule"].heading, steps)
+    summary = [f"  rebuilds  {' '.join(wanted)}", f"  reads     {' '.join(reads)}"]
+    text = sections_text([Section("Repair", summary), parts["Matrix"], schedule, parts["Cost"]])
+    return count_xors(steps), f"{text}\n"
 
 
 def try_small_code():
@@ -120,7 +122,7 @@ def try_small_code():
         return "beyond repair"
 
     assert ran.returncode == 0, ran.stderr
-    expect_rules(ran.stdout, code, lost, wanted, scratch)
+    expect_repair_rules(sections(ran.stdout, REPAIR), code, lost, wanted, scratch)
     if len(lost) > 1 and len(survivors) > 12:
         assert output_of(command, code.saved) == ran.stdout
         return "any choice"
@@ -147,4 +149,4 @@ for lost in large.data[::10], large.data[:6] + large.parity[:8]:
     seconds = time.monotonic() - started
     print(f"{len(lost)} of 200+20: {seconds:.2f} s")
     assert ran.returncode == 0 and ran.stdout.count("GB/s") == 6 and seconds < 60
-    expect_rules(ran.stdout, large, lost, lost, 16)
+    expect_repair_rules(sections(ran.stdout, REPAIR, timed=True), large, lost, lost, 16)

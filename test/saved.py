@@ -8,7 +8,7 @@ import time
 
 sys.dont_write_bytecode = True
 from helpers.algebra import any_polynomial, parity_packets
-from helpers.printed import numbers
+from helpers.printed import ENCODING, numbers, sections, sections_text
 from helpers.program import matrix_text, output_of, run
 
 rng, field_rng = random.Random(4), random.Random(1)
@@ -19,17 +19,13 @@ def encoded(rows, columns, width, polynomial, options):
     return output_of(f"--size 0 -w {width} -p {polynomial} {options}", matrix_text(given))
 
 
-def sections(output):
-    return [part.splitlines() for part in output.split("\n\n")]
-
-
 def computes(steps, matrix, width, polynomial):
     """Every buffer starts with a bit of its own, so relying on what it held shows in the parity."""
-    rows = numbers(matrix[1:])
+    rows = numbers(matrix)
     wanted = parity_packets(rows, width, polynomial)
     names = [f"d{j}.{b}" for j in range(len(rows[0])) for b in range(width)] + list(wanted)
     held = {name: 1 << n for n, name in enumerate(names + [f"t{n}" for n in range(64)])}
-    for step in steps[1:]:
+    for step in steps:
         target, operator, *words = step.split()
         sources = [] if words == ["0"] else words[::2]
         if target[0] == "d" or not all(name in held for name in [target, *sources]):
@@ -44,9 +40,9 @@ def computes(steps, matrix, width, polynomial):
 def make_edit(matrix, steps, width):
     """Some of these are harmless, such as swapping two steps that have nothing in common."""
     lines = rng.choice([matrix, steps, steps])
-    at, other = rng.randrange(1, len(lines)), rng.randrange(1, len(lines))
+    at, other = rng.randrange(len(lines)), rng.randrange(len(lines))
     kind = rng.choice(["drop", "repeat", "swap", "change"])
-    if kind == "drop" and len(lines) > 2:
+    if kind == "drop" and len(lines) > 1:
         del lines[at]
     elif kind == "repeat":
         lines.insert(other, lines[at])
@@ -60,10 +56,11 @@ def make_edit(matrix, steps, width):
 
 def try_edited(width):
     polynomial, options = any_polynomial(width, field_rng), f"-t 1 -s {rng.choice([0, 2, 64])}"
-    parts = sections(encoded(rng.randint(1, 4), rng.randint(1, 6), width, polynomial, options))
-    matrix, _, steps, _ = parts
+    saved = encoded(rng.randint(1, 4), rng.randint(1, 6), width, polynomial, options)
+    parts = sections(saved, ENCODING)
+    matrix, steps = parts["Matrix"].lines, parts["Schedule"].lines
     make_edit(matrix, steps, width)
-    text = "\n\n".join("\n".join(part) for part in parts)
+    text = sections_text(parts.values())
     again, repair = run("--size 0 -t 1 -s 1", text), run("--size 0 -t 1 -s 1 --lost p0", text)
     if not computes(steps, matrix, width, polynomial):
         for ran in again, repair:
@@ -71,7 +68,8 @@ def try_edited(width):
         return "damaged"
 
     assert again.returncode == repair.returncode == 0, text
-    assert computes(sections(again.stdout)[2], matrix, width, polynomial), text
+    new_steps = sections(again.stdout, ENCODING)["Schedule"].lines
+    assert computes(new_steps, matrix, width, polynomial), text
     return "opened"
 
 
@@ -79,10 +77,10 @@ outcomes = {try_edited(width) for width in range(1, 33) for _ in range(10)}
 assert outcomes == {"damaged", "opened"}
 
 large = encoded(20, 200, 16, 0x1100B, "-t 1 -s 64")
-matrix = sections(large)[0]
+matrix = sections(large, ENCODING)["Matrix"].lines
 started = time.monotonic()
 again = output_of("--size 0 -t 1 -s 2", large)
 print(f"200+20 again: {time.monotonic() - started:.2f} s")
-assert computes(sections(again)[2], matrix, 16, 0x1100B)
-assert again == output_of("--size 0 -t 1 -s 2 -w 16 --scale off", "\n".join(matrix[1:]))
+assert computes(sections(again, ENCODING)["Schedule"].lines, matrix, 16, 0x1100B)
+assert again == output_of("--size 0 -t 1 -s 2 -w 16 --scale off", "\n".join(matrix))
 assert "damaged" in run("--size 0 --lost d0", large[:large.rindex(" ^ ")]).stderr

@@ -1,7 +1,38 @@
 # Reads what the program prints, as a user would. It shares no code with the program.
 import re
+from typing import NamedTuple
 
 from .algebra import direct_cost, multiply, parity_packets
+
+# The sections that each job prints, in order. If it was timed, Speed follows them.
+ENCODING = ["Matrix", "Scaling", "Schedule", "Cost"]
+REPAIR = ["Repair", "Matrix", "Schedule", "Cost"]
+
+
+class Section(NamedTuple):
+    heading: str
+    lines: list[str]
+
+
+def sections(output, layout, timed=False):
+    """An output's sections, by the first word of each heading. It has to have just these."""
+    parts = [Section(top, rest) for top, *rest in map(str.splitlines, output.split("\n\n"))]
+    names = [part.heading.split()[0] for part in parts]
+    assert names == (layout + ["Speed"] if timed else layout), names
+    return dict(zip(names, parts))
+
+
+def sections_text(parts):
+    """Joins sections up again, with no line end after the last."""
+    return "\n\n".join("\n".join([part.heading, *part.lines]) for part in parts)
+
+
+def numbers(lines):
+    return [[int(word) for word in re.findall(r"\d+", line)] for line in lines]
+
+
+def count_xors(steps):
+    return "".join(steps).count("^")
 
 
 def follow(steps, shards, width):
@@ -17,15 +48,12 @@ def follow(steps, shards, width):
     return held
 
 
-def numbers(lines):
-    return [[int(word) for word in re.findall(r"\d+", line)] for line in lines]
-
-
 def expect_rules(output, given, width, polynomial, scratch, scale):
-    assert output.startswith(f"Matrix over GF(2^{width}), polynomial {polynomial:#x}\n")
-    matrix, scaling, steps, cost = [part.splitlines()[1:] for part in output.split("\n\n")]
-    matrix, (by_row, by_column) = numbers(matrix), numbers(scaling)
+    parts = sections(output, ENCODING)
+    assert parts["Matrix"].heading == f"Matrix over GF(2^{width}), polynomial {polynomial:#x}"
+    matrix, steps = numbers(parts["Matrix"].lines), parts["Schedule"].lines
 
+    by_row, by_column = numbers(parts["Scaling"].lines)
     assert (len(by_row), len(by_column)) == (len(given), len(given[0]))
     assert all(0 < factor < 1 << width for factor in by_row + by_column)
     assert scale == "both" or set(by_column) == {1}
@@ -38,7 +66,7 @@ def expect_rules(output, given, width, polynomial, scratch, scale):
     wanted = parity_packets(matrix, width, polynomial)
     assert {name: terms for name, terms in held.items() if name[0] == "p"} == wanted
 
-    xors, used = "".join(steps).count("^"), sum(name[0] == "t" for name in held)
+    xors, used = count_xors(steps), sum(name[0] == "t" for name in held)
     direct = [direct_cost(parity_packets(given, width, polynomial)), direct_cost(wanted)]
     assert xors <= min(direct) and used <= scratch
-    assert numbers(cost) == [[direct[0]], [direct[1]], [xors], [used, scratch]]
+    assert numbers(parts["Cost"].lines) == [[direct[0]], [direct[1]], [xors], [used, scratch]]
