@@ -233,7 +233,7 @@ output are read, and end before the answer is turned into text. They don't promi
   saved outputs are written in many layouts, and have to be read back. Leading zeros and blank cells
   have to be refused. test/saved.py edits saved outputs, and works out for itself which should open.
 - The printed text, including each buffer's name and the figures under Cost. Two separate models
-  read it and follow it an XOR at a time: src/reader.tests on generated matrices, and test/encode.py
+  read it and follow its steps: src/reader.tests on generated matrices, and test/encode.py
   on ones of up to 56 by 200 shards. Both take fields of 1 to 32 bits, with any irreducible
   polynomial.
 - That the search's answer passes the checks, and is shorter than the direct method. Schedules are

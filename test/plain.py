@@ -8,7 +8,9 @@ import time
 
 sys.dont_write_bytecode = True
 from helpers.algebra import any_polynomial, direct_cost, inverse, multiply, parity_packets
-from helpers.printed import ENCODING, REPAIR, count_xors, expect_rules, follow, numbers, sections
+from helpers.printed import (
+    ENCODING, REPAIR, count_xors, expect_rules, follow_encoding, numbers, sections,
+)
 from helpers.program import matrix_text, output_of, run
 
 rng, field_rng = random.Random(3), random.Random(1)
@@ -38,7 +40,7 @@ def try_matrix(given, width, row):
     by_row, by_column = numbers(parts["Scaling"].lines)
     assert by_row[row] == 1 and by_column == factors
 
-    held = follow(steps, len(factors), width)
+    held = follow_encoding(steps, len(factors), width)
     members = [j for j, entry in enumerate(given[row]) if entry]
     for packet in range(width):
         assert held[f"p{row}.{packet}"] == sum(held[f"d{j}.{packet}"] for j in members)

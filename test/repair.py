@@ -9,7 +9,9 @@ import time
 
 sys.dont_write_bytecode = True
 from helpers.algebra import any_polynomial, direct_cost, multiply, parity_packets
-from helpers.printed import ENCODING, REPAIR, Section, count_xors, numbers, sections, sections_text
+from helpers.printed import (
+    ENCODING, REPAIR, Section, count_xors, follow, numbers, sections, sections_text,
+)
 from helpers.program import matrix_text, output_of, run
 
 rng, field_rng = random.Random(2), random.Random(1)
@@ -70,20 +72,14 @@ class Code:
 
 
 def expect_repair_rules(parts, code, lost, wanted, scratch):
-    """Reading a packet that's neither listed nor written yet is a KeyError."""
     matrix, steps = numbers(parts["Matrix"].lines), parts["Schedule"].lines
     rebuilds, reads = [re.findall(r"[dp]\d+", line) for line in parts["Repair"].lines]
     assert rebuilds == wanted and not set(reads) & set(lost)
 
-    held, expected = code.packets(reads), code.packets(wanted)
-    for step in steps:
-        target, operator, *words = step.split()
-        assert target in expected or (target[0] == "t" and int(target[1:]) < scratch), step
-        if operator == "=":
-            held[target] = 0
-        for source in [] if words == ["0"] else words[::2]:
-            held[target] ^= held[source]
-
+    # The steps start with just the shards that are listed, so they can't read any other.
+    expected = code.packets(wanted)
+    may_write = lambda name: name in expected or (name[0] == "t" and int(name[1:]) < scratch)
+    held = follow(steps, code.packets(reads), may_write)
     assert {name: held[name] for name in expected} == expected
     assert count_xors(steps) <= direct_cost(parity_packets(matrix, code.width, code.polynomial))
 

@@ -7,8 +7,8 @@ import sys
 import time
 
 sys.dont_write_bytecode = True
-from helpers.algebra import any_polynomial, parity_packets
-from helpers.printed import ENCODING, numbers, sections, sections_text
+from helpers.algebra import any_polynomial, data_packets, parity_packets, unknowns
+from helpers.printed import ENCODING, BadStep, follow, numbers, sections, sections_text
 from helpers.program import matrix_text, output_of, run
 
 rng, field_rng = random.Random(4), random.Random(1)
@@ -23,17 +23,12 @@ def computes(steps, matrix, width, polynomial):
     """Every buffer starts with a bit of its own, so relying on what it held shows in the parity."""
     rows = numbers(matrix)
     wanted = parity_packets(rows, width, polynomial)
-    names = [f"d{j}.{b}" for j in range(len(rows[0])) for b in range(width)] + list(wanted)
-    held = {name: 1 << n for n, name in enumerate(names + [f"t{n}" for n in range(64)])}
-    for step in steps:
-        target, operator, *words = step.split()
-        sources = [] if words == ["0"] else words[::2]
-        if target[0] == "d" or not all(name in held for name in [target, *sources]):
-            return False
-        total = held[target] if operator == "^=" else 0
-        for source in sources:
-            total ^= held[source]
-        held[target] = total
+    writable = list(wanted) + [f"t{n}" for n in range(64)]
+    start = unknowns(data_packets(len(rows[0]), width) + writable)
+    try:
+        held = follow(steps, start, lambda name: name in writable)
+    except BadStep:
+        return False
     return all(held[name] == terms for name, terms in wanted.items())
 
 

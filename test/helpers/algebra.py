@@ -38,6 +38,16 @@ def any_polynomial(width, rng):
             return polynomial
 
 
+def unknowns(names):
+    """Gives each of these buffers a bit of its own, which stands for whatever it holds."""
+    return {name: 1 << n for n, name in enumerate(names)}
+
+
+def data_packets(shards, width):
+    """Their names, in the order of their bits in parity_packets."""
+    return [f"d{j}.{b}" for j in range(shards) for b in range(width)]
+
+
 def parity_packets(matrix, width, polynomial):
     """For each parity packet, a number with a bit for each data packet that goes into it."""
     packets = {}

@@ -2,7 +2,7 @@
 import re
 from typing import NamedTuple
 
-from .algebra import direct_cost, multiply, parity_packets
+from .algebra import data_packets, direct_cost, multiply, parity_packets, unknowns
 
 # The sections that each job prints, in order. If it was timed, Speed follows them.
 ENCODING = ["Matrix", "Scaling", "Schedule", "Cost"]
@@ -35,17 +35,36 @@ def count_xors(steps):
     return "".join(steps).count("^")
 
 
-def follow(steps, shards, width):
-    """Takes the XORs one at a time. Reading a buffer that was never written is a KeyError."""
-    held = {f"d{n // width}.{n % width}": 1 << n for n in range(shards * width)}
+class BadStep(Exception):
+    pass
+
+
+def follow(steps, start, may_write):
+    """What the buffers hold after the steps, given what those in start hold before them.
+
+    A step may only write where may_write allows, and only read a buffer that's in start or has
+    been written. Its target can't be among its sources, so it gives the same whether it's taken
+    all at once or an XOR at a time.
+    """
+    held = dict(start)
     for step in steps:
         target, operator, *words = step.split()
-        assert target[0] in "pt" and operator in ("=", "^="), step
-        if operator == "=":
-            held[target] = 0
-        for source in [] if words == ["0"] else words[::2]:
-            held[target] ^= held[source]
+        sources = [] if words == ["0"] else words[::2]
+        if operator not in ("=", "^=") or not may_write(target) or target in sources:
+            raise BadStep(step)
+
+        total = 0
+        for name in [target, *sources] if operator == "^=" else sources:
+            if name not in held:
+                raise BadStep(step)
+            total ^= held[name]
+        held[target] = total
     return held
+
+
+def follow_encoding(steps, shards, width):
+    """The steps start with the data alone, and may write to parity and scratch."""
+    return follow(steps, unknowns(data_packets(shards, width)), lambda name: name[0] in "pt")
 
 
 def expect_rules(output, given, width, polynomial, scratch, scale):
@@ -62,7 +81,7 @@ def expect_rules(output, given, width, polynomial, scratch, scale):
         factors = [multiply(factor, other, polynomial) for other in by_column]
         assert printed == [multiply(*pair, polynomial) for pair in zip(row, factors)]
 
-    held = follow(steps, len(given[0]), width)
+    held = follow_encoding(steps, len(given[0]), width)
     wanted = parity_packets(matrix, width, polynomial)
     assert {name: terms for name, terms in held.items() if name[0] == "p"} == wanted
 
