@@ -16,13 +16,16 @@ pub fn run(options: Options) {
     limit == options.scratch
       and last read_input returned input
       and last shards.parse_request returned asked
-      and repair.keeps_rules(shown, input.matrix(), asked, options.scratch)
+      and match input {
+        :bare(code) => repair.keeps_rules(shown, code, asked, limit)
+        :saved(output) => repair.keeps_rules(shown, output.matrix, asked, limit)
+      }
   }
 
   // A repair is only for a matrix that encoding printed, or would leave as it is.
   claim before report.repair_text(_, _) {
     last read_input returned input and last saved.parse returned parsed and match parsed {
-      some(output) => input.matrix() == output.matrix
+      some(output) => input is :saved(taken) and taken.matrix == output.matrix
       none => options.scale is some(:off)
     }
   }
