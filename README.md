@@ -1,16 +1,27 @@
 # xorsched
 
-Turns an erasure code's matrix into a short sequence of buffer XORs, within a limit on scratch
-buffers. It expands the matrix into bits, tries equivalent scalings, reuses finished outputs,
-extracts common pairs and orders the steps so that few temporaries are alive. Then it prints the
-schedule, runs it on random data and compares its speed with the direct method's. It does the same
-for rebuilding lost shards.
+An erasure code stores parity shards beside your data shards, so that lost ones can be rebuilt.
+Nearly all of that work is XORing buffers together, and many of the XORs repeat each other. xorsched
+takes the code's matrix and prints a *schedule*, which is a short sequence of XORs that works out
+the parity within a limit on scratch buffers. It also prints schedules that rebuild lost shards.
+
+The command never touches your shards: the steps are for your own encoder to follow. It tries them
+on random data, and compares their speed with that of the *direct method*, which shares no work.
+
+## Getting started
+From the top of this repository, build the command, encode a code with 10 data shards and 4 parity
+shards, and save the output. Then use that file to get the steps that rebuild data shard 3:
 
     stet release -o out/xorsched
-    out/xorsched examples/cauchy-10-4.txt
-    out/xorsched --scale off --scratch 2 examples/raid6-8.txt
+    out/xorsched examples/cauchy-10-4.txt > code.txt
+    out/xorsched --lost d3 code.txt
 
-The first example goes from 1,256 XORs to 394, with 3 scratch buffers, in a fraction of a second.
+The schedule in code.txt takes 394 XORs and 3 scratch buffers, where the direct method takes 1,256
+XORs. The last command prints a schedule that rebuilds d3 from ten survivors, in 103 XORs.
+
+**Keep code.txt for as long as you keep the parity, because it is your code.** To save XORs, the
+command *scales* your matrix, by multiplying its rows and columns by nonzero factors. So the parity
+that you store is that of the matrix in code.txt, and a repair has to start from that file.
 
 ## The matrix
 Give a line for each parity shard, with an entry for each data shard, in a file or on standard
@@ -23,6 +34,7 @@ comment. In place of this bare matrix, you can give [a saved output](#saving-you
   tab before the first entry, or two tabs between entries. Tabs after the last entry are ignored,
   and so is a line with nothing else.
 
+## The options
 | Option | Meaning | Default |
 |-|-|-|
 | `-w`, `--bits W` | The field is GF(2^W), for W from 1 to 32 | 8 |
@@ -41,13 +53,20 @@ the printed matrix, and other options can give another one. To keep a code that 
 give its saved output. For a matrix that's in use just as it is, or a decoding matrix, pass
 `--scale off`. That's also worth trying on a sparse matrix, where it can save a few more XORs.
 
-The exit code is 2 for a bad option or matrix, and 3 if the output couldn't be written. It's 1 if a
-bug in the search gave an answer that the checks refused. The output is then the direct method on
-your own matrix, which is right but isn't shortened. It's 101 for a panic, and 102 if the system
-refuses the memory. If that's for too large a `--size`, the schedule has been printed by then. It's
-4 if a wanted shard is beyond repair. With `--plain`, a run that ends with 1 prints no schedule.
+A run that fails ends with one of these exit codes:
+
+| Code | What happened |
+|-|-|
+| 1 | A bug in the search gave an answer that [the checks refused](#if-a-check-fails). |
+| 2 | An option or the input was refused. |
+| 3 | The output couldn't be written. |
+| 4 | A wanted shard is beyond repair. |
+| 101 | The program panicked. |
+| 102 | The system refused the memory. If `--size` was too large, the schedule is already printed. |
 
 ## The schedule
+This is the whole output for a small code, with `--size 0` to leave out the speeds:
+
     $ printf '1 1 1\n1 2 3\n' | out/xorsched --bits 3 --size 0
     Matrix over GF(2^3), polynomial 0xb
       4 2 5
@@ -78,13 +97,12 @@ bit-matrix codes. `^=` adds to what a buffer holds, and `= 0` clears it. A copy 
 The direct method works out each parity packet by itself, from the data packets.
 
 ## Saving your code
-Save the output when you encode, as its matrix is the code of the parity that you store. Give that
-file to rebuild lost shards, or to get another schedule for the same parity:
+A saved output, such as code.txt above, serves for more than repairs. You can also give it to get
+another schedule for the same parity:
 
-    out/xorsched examples/cauchy-10-4.txt > code.txt
     out/xorsched --scratch 2 code.txt > less-scratch.txt
 
-The second command prints what `--scale off` gives for the saved matrix, width and polynomial. With
+That command prints what `--scale off` gives for the saved matrix, width and polynomial. With
 a saved output, `--scale both`, `--scale rows` and `--plain` are refused, and so is a `--bits` or
 `--polynomial` that disagrees. A repair's output is refused too.
 
@@ -93,7 +111,9 @@ They may use more scratch buffers than you now allow. Its factors aren't checked
 sections after the steps, which may be missing.
 
 ## A plain parity shard
-    out/xorsched --plain p0 examples/cauchy-10-4.txt > code.txt
+To make the loss of one data shard cheaper to repair, encode with `--plain`:
+
+    out/xorsched --plain p0 examples/cauchy-10-4.txt > plain-code.txt
 
 This makes p0 the plain XOR of the data shards that have a nonzero entry in its row, as in RAID 5.
 Rebuilding one data shard of that code then takes 72 XORs instead of 103 to 108, and encoding takes
@@ -113,8 +133,8 @@ with exit code 2. More `--scratch` or `--tries`, or another shard, may get it th
 ## Rebuilding lost shards
 When shards are lost, give the saved output and list them, in any order. They count from 0.
 
-    $ printf '1 1 1\n1 2 3\n' | out/xorsched --bits 3 > code.txt
-    $ out/xorsched --lost d1 --size 0 code.txt
+    $ printf '1 1 1\n1 2 3\n' | out/xorsched --bits 3 > small-code.txt
+    $ out/xorsched --lost d1 --size 0 small-code.txt
     Repair
       rebuilds  d1
       reads     d0 d2 p1
@@ -140,7 +160,7 @@ read. If nothing is read, the wanted packets are cleared, and nothing is timed.
 For a degraded read, `--lost d0,d1 --want d1` rebuilds d1 and leaves d0 alone. If the survivors
 don't determine every wanted shard, there's no schedule, and the message names those they don't:
 
-    $ out/xorsched --lost d0,d1,p0 --want d0,d1 code.txt
+    $ out/xorsched --lost d0,d1,p0 --want d0,d1 small-code.txt
     xorsched: can't rebuild d0 d1
 
 A bare matrix is refused unless you give `--scale off`, by which you say that your parity is that
@@ -159,7 +179,7 @@ schedule with the fewest XORs wins, and rank breaks ties. That has its limits:
 
 ## The speeds
 Every method is timed in two ways, alone on one core, over all the data. The other cores only help
-to make the data and to check the parity. For the first example, on an Intel Xeon:
+to make the data and to check the parity. The first example gave these speeds on an Intel Xeon:
 
                         a pass per XOR   a pass per step
       direct as given        4.99 GB/s         9.85 GB/s
@@ -256,7 +276,7 @@ For the exact statements, see src/rules.stet, src/repair_rules.stet, src/losses.
 src/encoding.stet. They call none of the code that they judge.
 
 ## How long it takes
-On four cores, with `test/load.py`:
+These figures were measured on four cores, with `test/load.py`:
 
 | Matrix | Options | Search | In all | Memory |
 |-|-|-|-|-|
