@@ -195,85 +195,92 @@ mostly on small codes. Go by the column that's like your encoder.
 
 ## What's proved, and what isn't
 The search for a schedule isn't proved as a whole, and nor is the algebra that works out a repair.
-Instead, **their answers are checked on every run,** and it's proved that the checks pass only
-answers that keep the rules below, for any matrix and options. The numbers are those in NOTES.md.
+Instead, **their answers are checked on every run,** and it's proved that the checks pass only right
+answers, for any matrix and options. Reading your input and printing the answer are only tested.
 
-**Proved of every schedule.** For a repair, the "data" is the shards that it reads, and the "parity"
-is those that it rebuilds.
-- Rule 1. It gives the printed matrix's parity, for any data, and whatever the parity and scratch
-  buffers held before. The check of this rule never refuses a right schedule.
-- Rule 2. It has no more XORs than the direct method, on your matrix or on the printed one. For a
+### What's proved
+The rules' numbers are those in NOTES.md. Their exact statements are in src/rules.stet,
+src/repair_rules.stet, src/losses.stet and src/encoding.stet, which call none of the code that they
+judge.
+
+**Every schedule is right, and keeps within its limits.** For a repair, the "data" here is the
+shards that it reads, and the "parity" is those that it rebuilds.
+- It gives the printed matrix's parity, for any data, and whatever the parity and scratch buffers
+  held before (rule 1). The check of this rule never refuses a right schedule.
+- It has no more XORs than the direct method, on your matrix or on the printed one (rule 2). For a
   repair, both are the repair's own matrix.
-- Rule 3. It uses no more scratch buffers than you allowed.
-- Rule 4. It never writes to the data, and no step overwrites one of its own sources before reading
-  it. Overwriting anything else that the parity depends on would break rule 1.
+- It uses no more scratch buffers than you allowed (rule 3).
+- It never writes to the data, and no step overwrites one of its own sources before reading it
+  (rule 4). Overwriting anything else that the parity depends on would break rule 1.
 
-**Proved of scaling:**
-- Rule 5. The printed matrix is yours times the printed factors, none of which is zero. So it can
-  recover all the data after exactly the same losses as yours. Whether yours is a good code isn't
-  checked. `--scale rows` leaves the columns' factors at 1, and `--scale off` leaves the matrix as
-  it is.
-- Rule 8. With `--plain`, that shard is the XOR of the data shards that have a nonzero entry in its
-  row of your matrix, for any data. The row becomes 1s, apart from its zeros, and its factor and the
-  columns' are as "A plain parity shard" describes.
+**Scaling leaves your code as safe as it was.** Whether yours is a good code isn't checked.
+- The printed matrix is yours times the printed factors, none of which is zero. So it can recover
+  all the data after exactly the same losses as yours (rule 5).
+- `--scale rows` leaves the columns' factors at 1, and `--scale off` leaves the matrix as it is.
+- With `--plain`, that shard is the XOR of the data shards that have a nonzero entry in its row of
+  your matrix, for any data (rule 8). The row becomes 1s, apart from its zeros, and its factor and
+  the columns' are as [A plain parity shard](#a-plain-parity-shard) describes.
 
-**Proved of a repair:**
-- Rule 1. It gives back what each wanted shard held, for any data, and whatever its buffers held
-  before. That assumes that the survivors are intact, and that their parity was made with the matrix
-  that you give. **A wrong bare matrix isn't noticed, and nor is another code's saved output.**
-- Rule 4. Each shard in `reads` is a survivor. The steps write only to the wanted shards and to
-  scratch, and read only those and the shards in `reads`.
-- Rule 7. A shard is called beyond repair only if you wanted it, and the survivors really don't
-  determine it.
-- Rule 9. A repair is only printed from a saved output or with `--scale off`. In both cases,
-  encoding leaves the matrix as it is, so adding `--lost` to your command can't repair another code.
+**A repair gives back what was lost,** so long as the survivors are intact, and their parity was
+made with the matrix that you give.
+- Each wanted shard ends up with what it held, for any data, and whatever its buffers held before
+  (rule 1).
+- Each shard in `reads` is a survivor. The steps write only to the wanted shards and to scratch, and
+  read only those and the shards in `reads` (rule 4).
+- A shard is called beyond repair only if you wanted it, and the survivors really don't determine it
+  (rule 7).
+- A repair is only printed from a saved output or with `--scale off`. In both cases, encoding leaves
+  the matrix as it is, so adding `--lost` to your command can't repair another code (rule 9).
 
-**Proved of a saved output,** whose steps are checked whenever it's read:
-- Rule 10. It's accepted only if the steps that were read give the parity of the matrix that was
-  read, as in rule 1, and write to no data. Reading them from the text is only tested.
-- Rule 10. Encoding from it prints that same matrix, and steps that give the same parity as those.
+**A saved output keeps your parity the same** (rule 10). Its steps are checked whenever it's read.
+- It's accepted only if the steps that were read give the parity of the matrix that was read, and
+  write to no data.
+- Encoding from it prints that same matrix, and steps that give the same parity as the saved ones.
 
-**Partly proved, of the speeds** (rule 6). The parity is checked on every timed run. It's proved
-that this check passes only right parity, and that no time counts until a check of its own has
-passed. The benchmark is proved to be given the printed schedule, but that it times that schedule is
-only tested.
+### Where the proofs stop
+- **A wrong bare matrix isn't noticed, and nor is another code's saved output.** The command can't
+  know which matrix your parity was made with.
+- The proofs start after the options, the shards' names and the matrix or saved output are read.
+  They end before the answer is turned into text.
+- They don't promise an answer. A `--plain` run can be refused, and a panic in the search ends the
+  command with no schedule.
+- The speeds are only partly covered (rule 6). The parity is checked on every timed run. It's proved
+  that this check passes only right parity, and that no time counts until a check of its own has
+  passed. The benchmark is proved to be given the printed schedule, but that it times that schedule
+  is only tested.
 
-**If a check fails,** the program has a bug:
-- A schedule that fails is replaced by the direct method, which is proved to keep rules 1 to 5. The
-  exit code is then 1, though the code that passes the failure on is only partly proved.
-- With `--plain`, there's no replacement, and no schedule is printed.
+### If a check fails
+If one of the program's own answers fails its check, the program has a bug.
+- A schedule that fails is replaced by the direct method on your own matrix, which isn't shortened
+  but is proved to keep rules 1 to 5. The exit code is then 1, though the code that passes the
+  failure on is only partly proved.
+- With `--plain`, there's no replacement, so the run ends with 1 and prints no schedule.
 - If a repair's algebra or a timed run's parity fails, the command panics.
 
-**Where the proofs stop.** They start after the options, the shards' names and the matrix or saved
-output are read, and end before the answer is turned into text. They don't promise an answer: a
-`--plain` run can be refused, and a panic in the search ends the command with no schedule.
-
-**Only tested:**
-- Reading the input, including that `--plain` picks the row that you named. Generated matrices and
-  saved outputs are written in many layouts, and have to be read back. Leading zeros and blank cells
-  have to be refused. test/saved.py edits saved outputs, and works out for itself which should open.
-- The printed text, including each buffer's name and the figures under Cost. Two separate models
-  read it and follow its steps: src/reader.tests on generated matrices, and test/encode.py
-  on ones of up to 56 by 200 shards. Both take fields of 1 to 32 bits, with any irreducible
-  polynomial.
-- That the search's answer passes the checks, and is shorter than the direct method. Schedules are
-  short, but not always the shortest. The tests keep slow models of the search's stages, which
-  have to give the very same schedules. Only two stages have proofs of their own: scaling, and
-  reusing finished outputs.
-- That `--plain` succeeds or is refused when it should be. test/plain.py compares it with dividing
+### What's only tested
+- **The input is read as you wrote it,** and `--plain` picks the row that you named. Generated
+  matrices and saved outputs are written in many layouts, and have to be read back. Leading zeros
+  and blank cells have to be refused. test/saved.py edits saved outputs, and works out for itself
+  which should open.
+- **The printed text is right,** including each buffer's name and the figures under Cost. Two
+  separate models read it and follow its steps: src/reader.tests on generated matrices, and
+  test/encode.py on ones of up to 56 by 200 shards. Both take fields of 1 to 32 bits, with any
+  irreducible polynomial.
+- **The search's answer passes the checks, and is shorter than the direct method.** Schedules are
+  short, but not always the shortest. The tests keep slow models of the search's stages, which have
+  to give the very same schedules. Only two stages have proofs of their own: scaling, and reusing
+  finished outputs.
+- **The schedule is the same on one to four cores.**
+- **`--plain` succeeds or is refused when it should be.** test/plain.py compares it with dividing
   the columns by hand, follows the printed steps, and repairs from the saved output.
-- That a repair is found whenever there is one, which survivors it reads, and that "can't rebuild"
-  leaves no undetermined shard out. src/slow_choices.tests finds the choices by trying every
-  factor. test/repair.py does its own algebra, and follows the printed repairs.
-- That the default polynomials are Jerasure's, that reducible ones are refused, and finding
-  inverses. No proof relies on those, since each factor's inverse is checked on every run.
-- The rest of the benchmark. Its data is random, is left alone and is as large as is shown. The
-  parity is checked after each run, against the right matrix, and is then wiped. Each method runs
-  its own steps, and its speed is shown in its own row and column.
-- That one to four cores give the same schedule.
-
-For the exact statements, see src/rules.stet, src/repair_rules.stet, src/losses.stet and
-src/encoding.stet. They call none of the code that they judge.
+- **A repair is found whenever there is one,** it reads the survivors that it should, and "can't
+  rebuild" leaves no undetermined shard out. src/slow_choices.tests finds the choices by trying
+  every factor. test/repair.py does its own algebra, and follows the printed repairs.
+- **The fields are right.** The default polynomials are Jerasure's, reducible ones are refused, and
+  inverses are found. No proof relies on those, since each factor's inverse is checked on every run.
+- **The rest of the benchmark is fair.** Its data is random, is left alone and is as large as is
+  shown. The parity is checked after each run, against the right matrix, and is then wiped. Each
+  method runs its own steps, and its speed is shown in its own row and column.
 
 ## How long it takes
 These figures were measured on four cores, with `test/load.py`:
