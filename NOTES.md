@@ -23,7 +23,7 @@ None.
     gives exactly the parity that those steps gave.
 
 Rules 1 to 4 and 6 hold for a repair too, with the shards that it reads as the data, and those that
-it rebuilds as the parity.
+it rebuilds as the parity. Its matrix is never scaled.
 
 ## Other rules
 ### The input and the options
